@@ -3,8 +3,6 @@ import ./music { Part, Range }
 
 pub const terms_per_year = 3
 
-// No two children in a game ever get the same id.
-pub type SingerId = distinct Int
 pub type Percent = Int where 0 <= it <= 100
 
 // Adds to a rating, which stops at the ends of its scale.
@@ -29,7 +27,6 @@ pub data Voice {
 pub type Stage = child | wobbling | slipping | cracking | dropping | settled
 
 pub data Singer {
-  id: SingerId,
   name: Text,
   age_in_terms: Int,
   voice: Voice,

@@ -2,10 +2,7 @@ import ./samples { sample_singer }
 
 // The same child in each term, from the last one before the voice changes.
 fn growing(adult: Part) -> List<Singer> {
-  List.filled_by(5, term => Singer {
-    ..sample_singer(1, "Sam", adult, 50),
-    age_in_terms: 38 + term,
-  })
+  List.filled_by(5, term => Singer { ..sample_singer("Sam", adult, 50), age_in_terms: 38 + term })
 }
 
 test "a breaking voice narrows and sinks for three terms, and then settles" {
@@ -24,7 +21,7 @@ test "a high voice wobbles for one term" {
 
 test "a settled voice can reach all of its own part" {
   part = each(Part.all)
-  range = sample_singer(1, "Sam", part, 50).range()
+  range = sample_singer("Sam", part, 50).range()
   expect range.has(part.compass.low - 2) and range.has(part.compass.high + 2)
 }
 
