@@ -1,0 +1,148 @@
+// What each singer does in one passage: hold their line, copy a neighbor, or get lost.
+import arrays
+import ./choir { Member }
+import ./music { Part, Pitch }
+import ./practice { Practice }
+import ./risers { carry, is_within_earshot }
+import ./songs { Line, Passage, Song, notes_per_line }
+
+const changing_voice_penalty = 8
+const octave_penalty = 2   // For each note that has to move by an octave.
+const silence_penalty = 6  // For each note that can't be sung at all.
+
+// A leader is a position in the list of members.
+pub type Outcome = holds | follows(leader: Size) | lost
+
+pub data Sung {
+  outcome: Outcome,
+  // The line that they were on, which may not be their own. It's none if they're lost.
+  part: Part?,
+  notes: [Pitch?; notes_per_line],  // A none is a silence.
+}
+
+fn voice_line(member: Member, line: Line) -> [Pitch?; notes_per_line] {
+  range = member.singer.range()
+  arrays.map(line.notes, written => range.voice(written))
+}
+
+// How far a singer is above what their own line asks of them, before nerves. They need 0 to hold
+// it.
+pub fn margin(member: Member, practice: Practice, song: Song, passage: Passage) -> Int {
+  line = passage.line(member.part(song.id))
+  range = member.singer.range()
+  strain = line.notes.sum(written => match range.voice(written) {
+    none => silence_penalty
+    some(sung) => if sung == written { 0 } else { octave_penalty }
+  })
+
+  wobble = if member.singer.is_changing() { changing_voice_penalty } else { 0 }
+  readiness = member.singer.strength() * 3 / 4 + practice.known_by(member, song.id) / 2
+  readiness - strain - wobble - song.difficulty(line)
+}
+
+// Someone who's silent for most of a line isn't holding it, however well they know it.
+fn can_voice(member: Member, line: Line) -> Bool {
+  2 * voice_line(member, line).count(note => note is not none) >= notes_per_line
+}
+
+// Returns the sure singer whom this one hears loudest. It doesn't matter what they're singing,
+// except that in a tie, the listener's own part wins.
+fn loudest_neighbor(members: [Member], is_sure: [Bool], song: Song, listener: Member) -> Size? {
+  require is_sure.size == members.size
+  claim if result is some(leader) {
+    leader < members.size
+      and is_sure[leader]
+      and is_within_earshot(members[leader].place, listener.place)
+  }
+
+  claim if result is none {
+    every at in 0..members.size {
+      not (is_sure[at] and is_within_earshot(members[at].place, listener.place))
+    }
+  }
+
+  var loudest: Size? = none, best = (0, false)
+  for at, member in members {
+    heard = carry(member.place, listener.place)
+    if not is_sure[at] or heard == 0 { continue }
+    pull = (heard * member.singer.strength(), member.part(song.id) == listener.part(song.id))
+    if loudest is none or pull > best {
+      loudest = at
+      best = pull
+    }
+  }
+
+  loudest
+}
+
+fn sing_line(member: Member, outcome: Outcome, part: Part, passage: Passage) -> Sung {
+  Sung { outcome, part, notes: voice_line(member, passage.line(part)) }
+}
+
+// Returns what each member sang, in the same order. `nerves` is each one's luck in this passage.
+pub fn sing_passage(
+  members: [Member],
+  practice: Practice,
+  song: Song,
+  passage: Passage,
+  nerves: [Int],
+) -> List<Sung> {
+  require nerves.size == members.size
+  claim result.size == members.size
+
+  // No singer produces a note outside their current range.
+  claim every at, member in members {
+    every note in result[at].notes {
+      if note is some(pitch) {
+        member.singer.range().low <= pitch <= member.singer.range().high
+      }
+    }
+  }
+
+  // A singer who's on another part is following someone within earshot, who's holding that part.
+  claim every at, member in members {
+    if result[at].part is some(part) and part != member.part(song.id) {
+      result[at].outcome is :follows(leader)
+        and leader < members.size
+        and is_within_earshot(members[leader].place, member.place)
+        and result[leader].outcome is :holds
+        and result[leader].part == part
+    }
+  }
+
+  // Every note comes from the line that the singer is said to be on, and none in range is left out.
+  claim every at, member in members {
+    every beat in 0..notes_per_line {
+      result[at].notes[beat] == match result[at].part {
+        some(part) => member.singer.range().voice(passage.line(part).notes[beat])
+        none => none
+      }
+    }
+  }
+
+  // Nobody is lost while a neighbor is holding a line.
+  claim every at, member in members {
+    every other, neighbor in members {
+      if result[other].outcome is :holds and is_within_earshot(neighbor.place, member.place) {
+        result[at].part is not none
+      }
+    }
+  }
+
+  is_sure = List.filled_by(members.size, at => {
+    member = members[at]
+    margin(member, practice, song, passage) + nerves[at] >= 0
+      and can_voice(member, passage.line(member.part(song.id)))
+  })
+
+  List.filled_by(members.size, at => {
+    member = members[at]
+    if is_sure[at] {
+      sing_line(member, :holds, member.part(song.id), passage)
+    } else if loudest_neighbor(members, is_sure, song, member) is some(leader) {
+      sing_line(member, :follows(leader), members[leader].part(song.id), passage)
+    } else {
+      Sung { outcome: :lost, part: none, notes: [none; notes_per_line] }
+    }
+  })
+}
