@@ -27,6 +27,8 @@ pub type Choir { pub readonly members: List<Member> = [], pub readonly admitted:
 
 pub fn Choir.new() -> Choir { Choir {} }
 
+pub fn Choir.names(self) -> List<Text> { @members.map(member => member.singer.name) }
+
 // Returns the position in `members` of the singer with this name.
 pub fn Choir.find(self, name: Str) -> Size? {
   @members.find_where(member => member.singer.name.equals_no_case_ascii(name))

@@ -1,0 +1,10 @@
+test "a seed always gives the same town, and another seed gives another" (seed: u32) {
+  expect Game.new(seed) == Game.new(seed)
+  expect Game.new(seed).library != Game.new(u64(seed) + 1).library
+}
+
+test "songs are numbered from 1, and the first library has every mood" {
+  game = Game.new(1)
+  for number in 1..=9 { expect game.song(SongId(number)).id == SongId(number) }
+  expect Mood.all.all(mood => game.library.any(song => song.mood == mood))
+}
