@@ -1,0 +1,36 @@
+// Answers each of the player's lines.
+import ./calendar { years }
+import ./commands { Command }
+import ./game { Game }
+import ./prose { paragraph }
+import ./screens
+
+pub data Reply { text: Text, is_last: Bool = false }
+
+pub fn welcome(game: Game) -> Text {
+  introduction = paragraph(
+    "You have the town's youth choir for {years} years, with a concert every term and never enough "
+      + "rehearsal. Voices will break, stars will leave, and anyone who's unsure of a line will sing "
+      + "whatever they hear beside them. Type help for the commands."
+  )
+  "THE CHANGING VOICES (seed {game.seed})\n\n{introduction}\n\n{screens.status(game)}"
+}
+
+fn carry_out(edit game: Game, command: Command) -> Text {
+  match command {
+    :help => commands.help()
+    :status => screens.status(game)
+    :roster => screens.roster(game)
+    :singer(at) => screens.singer_sheet(game, game.choir.members[at])
+    :rows => screens.rows(game)
+    :songs => screens.library(game)
+    :song(id) => screens.song_sheet(game, game.song(id))
+    :quit => "You put down the baton."
+  }
+}
+
+// A blank line gets no reply.
+pub fn respond(edit game: Game, line: Str) -> Reply? {
+  command = try (commands.parse(game, line) catch e { return Reply { text: e.message } })
+  Reply { text: carry_out(edit game, command), is_last: command is :quit }
+}
