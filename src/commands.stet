@@ -1,20 +1,35 @@
 // Reads the player's lines.
 import printf
-import ./game { Game }
+import ./game { Game, Order }
+import ./music { Part }
+import ./risers { Place, parse_place }
 import ./songs { SongId }
 
 // A singer is a position in the choir's members.
-pub type Command = help | status | roster | singer(Size) | rows | songs | song(SongId) | quit
+pub type Command =
+  | help
+  | status
+  | roster
+  | singer(Size)
+  | rows
+  | songs
+  | song(SongId)
+  | order(Order)
+  | quit
 
-table Verb | usage: Str    | purpose: Str {
-  status   | "status"      | "the term, the occasion and the hours left"
-  roster   | "roster"      | "every singer's voice, strength and part"
-  singer   | "singer NAME" | "one singer, and what they've rehearsed"
-  rows     | "rows"        | "who stands where"
-  songs    | "songs"       | "the library"
-  song     | "song N"      | "one song's parts, ranges and hard passages"
-  help     | "help"        | "this list"
-  quit     | "quit"        | "leave the game"
+table Verb | usage: Str                   | purpose: Str {
+  status   | "status"                     | "the term, the occasion and the hours left"
+  roster   | "roster"                     | "every singer's voice, strength and part"
+  singer   | "singer NAME"                | "one singer, and what they've rehearsed"
+  rows     | "rows"                       | "who stands where"
+  songs    | "songs"                      | "the library"
+  song     | "song N"                     | "one song's parts, ranges and hard passages"
+  program  | "program N N [N]"            | "pick two or three songs for the concert"
+  assign   | "assign NAME... PART [in N]" | "give singers a part, in every song or in one"
+  stand    | "stand NAME... PLACE"        | "line singers up, from a place such as B3"
+  swap     | "swap NAME NAME"             | "have two singers change places"
+  help     | "help"                       | "this list"
+  quit     | "quit"                       | "leave the game"
 }
 
 pub fn help() -> Text {
@@ -36,6 +51,19 @@ fn read_song(game: Game, word: Str) -> SongId {
   fail Misread { message: "There's no song {quoted(word)}. They go from 1 to {game.library.size}." }
 }
 
+fn read_singers(game: Game, words: [Str]) -> List<Size> {
+  words.map(word => read_singer(game, word))
+}
+
+fn read_part(word: Str) -> Part {
+  Part.all.first_where(part => word == part.name or word == part.section or word == part.letter)
+    else fail Misread { message: "{quoted(word)} isn't soprano, alto, tenor or bass." }
+}
+
+fn read_place(word: Str) -> Place {
+  parse_place(word) else fail Misread { message: "{quoted(word)} isn't a place from A1 to C7." }
+}
+
 // Returns none for a blank line. Capitals don't matter, and a comma counts as a space.
 pub fn parse(game: Game, line: Str) -> Command? {
   plain = line.lower_ascii().replace(",", " ")
@@ -51,6 +79,20 @@ pub fn parse(game: Game, line: Str) -> Command? {
     (:rows, []) => :rows
     (:songs, []) => :songs
     (:song, [number]) => :song(read_song(game, number))
+    (:program, numbers) => :order(:program(numbers.map(number => read_song(game, number))))
+    (:assign, [_, .., part, "in", number]) => {
+      singers = read_singers(game, words[1..words.size - 3])
+      :order(:assign(singers, read_part(part), read_song(game, number)))
+    }
+    (:assign, [_, .., part]) => {
+      :order(:assign(read_singers(game, words[1..words.size - 1]), read_part(part), none))
+    }
+    (:stand, [_, .., place]) => {
+      :order(:stand(read_singers(game, words[1..words.size - 1]), read_place(place)))
+    }
+    (:swap, [one, other]) => {
+      :order(:stand([read_singer(game, one)], game.choir.members[read_singer(game, other)].place))
+    }
     (:quit, []) => :quit
     else => fail Misread { message: "Write it as: {verb.usage}" }
   }

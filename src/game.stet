@@ -3,9 +3,11 @@ import random { Rng }
 import ./calendar { Term }
 import ./choir { Choir }
 import ./composer { compose, new_title }
-import ./concerts { PastConcert }
+import ./concerts { PastConcert, longest_program, shortest_program }
+import ./music { Part }
 import ./practice { Practice }
 import ./recruits { founding_choir }
+import ./risers { Place, places_per_row }
 import ./singers { Percent }
 import ./songs { Grade, Mood, Song, SongId }
 
@@ -56,3 +58,49 @@ fn Game.add_song(edit self, mood: Mood, grade: Grade, edit rng: Rng) {
 }
 
 pub fn Game.song(self, id: SongId) -> read Song { @library[Int(id) - 1] }
+
+// A singer is a position in the choir's members.
+pub type Order =
+  | program(List<SongId>)
+  | assign(singers: List<Size>, part: Part, song: SongId?)  // With no song, it's for all of them.
+  | stand(singers: List<Size>, first: Place)  // They go side by side, from that place to the right.
+
+pub table Refusal | message: Str {
+  program_size    | "A program is two or three songs."
+  repeated_song   | "A song can be in the program only once."
+  repeated_singer | "A singer can stand in only one place."
+  row_too_short   | "They'd run off the end of the row."
+}
+
+fn Game.refusal(self, order: Order) -> Refusal? {
+  match order {
+    :program(songs) => {
+      if not shortest_program <= songs.size <= longest_program { return :program_size }
+      if Set.of(songs).size < songs.size { return :repeated_song }
+    }
+    :assign(_, _, _) => {}
+    :stand(singers, first) => {
+      if Set.of(singers).size < singers.size { return :repeated_singer }
+      if first.column + singers.size > places_per_row { return :row_too_short }
+    }
+  }
+
+  none
+}
+
+pub fn Game.obey(edit self, order: Order) {
+  // An order that's refused costs nothing.
+  claim if fails { identical(self, old self) }
+
+  // No change of part, place or program touches what anyone has rehearsed.
+  claim identical(@practice, old @practice)
+
+  if @refusal(order) is some(reason) { fail reason }
+  match order {
+    :program(songs) => @program = songs
+    :assign(singers, part, song) => for at in singers { @choir.assign(at, part, song) }
+    :stand(singers, first) => for step, at in singers {
+      @choir.stand(at, Place { ..first, column: first.column + step })
+    }
+  }
+}

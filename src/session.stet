@@ -1,8 +1,8 @@
 // Answers each of the player's lines.
 import ./calendar { years }
 import ./commands { Command }
-import ./game { Game }
-import ./prose { paragraph }
+import ./game { Game, Order }
+import ./prose { listed, paragraph }
 import ./screens
 
 pub data Reply { text: Text, is_last: Bool = false }
@@ -16,6 +16,19 @@ pub fn welcome(game: Game) -> Text {
   "THE CHANGING VOICES (seed {game.seed})\n\n{introduction}\n\n{screens.status(game)}"
 }
 
+// Says what an order has done.
+fn confirmation(game: Game, order: Order) -> Text {
+  match order {
+    :program(_) => screens.program_line(game)
+    :assign(singers, part, song) => {
+      names = listed(singers.map(at => game.choir.members[at].singer.name))
+      scope = if song is some(id) { game.song(id).title } else { "every song" }
+      paragraph("{names} will sing {part.name} in {scope}.")
+    }
+    :stand(_, _) => screens.rows(game)
+  }
+}
+
 fn carry_out(edit game: Game, command: Command) -> Text {
   match command {
     :help => commands.help()
@@ -25,6 +38,10 @@ fn carry_out(edit game: Game, command: Command) -> Text {
     :rows => screens.rows(game)
     :songs => screens.library(game)
     :song(id) => screens.song_sheet(game, game.song(id))
+    :order(order) => {
+      game.obey(order)
+      confirmation(game, order)
+    }
     :quit => "You put down the baton."
   }
 }
@@ -32,5 +49,6 @@ fn carry_out(edit game: Game, command: Command) -> Text {
 // A blank line gets no reply.
 pub fn respond(edit game: Game, line: Str) -> Reply? {
   command = try (commands.parse(game, line) catch e { return Reply { text: e.message } })
-  Reply { text: carry_out(edit game, command), is_last: command is :quit }
+  text = carry_out(edit game, command) catch refusal { copy refusal.message }
+  Reply { text, is_last: command is :quit }
 }

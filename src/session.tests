@@ -1,3 +1,5 @@
+import ./songs { SongId }
+
 fn say(edit game: Game, line: Str) -> Text { respond(edit game, line)?.text else "" }
 
 test "capitals and spaces don't matter, and a blank line gets no reply" {
@@ -14,4 +16,48 @@ test "a line that makes no sense says why" {
   expect say(edit game, "song 0") == `There's no song "0". They go from 1 to 9.`
   expect say(edit game, "song") == "Write it as: song N"
   expect not say(edit game, "\u{1b}[2J").contains("\u{1b}")
+}
+
+fn place_of(game: Game, name: Str) -> Text {
+  game.choir.members[game.choir.find(name) else panic("the test names a singer")].place.text()
+}
+
+test "the player picks the program" {
+  var game = Game.new(1)
+  expect say(edit game, "program 7, 1")
+    == "Program: Psalm of the Marsh (7) and Letter from the Millpond (1)."
+  expect game.program == [SongId(7), SongId(1)]
+}
+
+test "the player assigns parts, for every song or for one" {
+  var game = Game.new(1)
+  expect say(edit game, "assign luca seth altos") == "Luca and Seth will sing alto in every song."
+  expect say(edit game, "assign luca t in 7") == "Luca will sing tenor in Psalm of the Marsh."
+  expect say(edit game, "singer luca").contains("sings alto, tenor in 7.")
+  expect say(edit game, "song 7").contains("Partly out of reach for Luca (C#4-G5).")
+}
+
+test "the player arranges the rows" {
+  var game = Game.new(1)
+  _ = say(edit game, "stand kit ines ivo a1")
+  expect ["kit", "ines", "ivo", "esme"].map(name => place_of(game, name))
+    == ["A1", "A2", "A3", "A5"]
+  _ = say(edit game, "swap kit wilf")
+  expect place_of(game, "kit") == "A7" and place_of(game, "wilf") == "A1"
+}
+
+test "an order that's refused says why, and none of it is done" {
+  (line, reply) = each(
+    ("program 1", "A program is two or three songs."),
+    ("program 1 2 3 4", "A program is two or three songs."),
+    ("program 1 2 1", "A song can be in the program only once."),
+    ("assign luca zed alto", `Nobody in the choir is called "zed".`),
+    ("assign luca kazoo", `"kazoo" isn't soprano, alto, tenor or bass.`),
+    ("assign alto", "Write it as: assign NAME... PART [in N]"),
+    ("stand luca luca a1", "A singer can stand in only one place."),
+    ("stand luca seth c7", "They'd run off the end of the row."),
+    ("stand luca d1", `"d1" isn't a place from A1 to C7.`),
+  )
+  var game = Game.new(1)
+  expect say(edit game, line) == reply and game == Game.new(1)
 }
