@@ -83,3 +83,10 @@ pub fn Choir.assign(edit self, at: Size, part: Part, song: SongId?) {
     member.song_parts.clear()
   }
 }
+
+pub fn Choir.update(edit self, at: Size, take singer: Singer) {
+  require at < @members.size
+  claim @members.size == old @members.size
+
+  @members[at].singer = singer
+}

@@ -28,6 +28,8 @@ table Verb | usage: Str                   | purpose: Str {
   assign   | "assign NAME... PART [in N]" | "give singers a part, in every song or in one"
   stand    | "stand NAME... PLACE"        | "line singers up, from a place such as B3"
   swap     | "swap NAME NAME"             | "have two singers change places"
+  rehearse | "rehearse N [PART]"          | "an hour with everyone, or with one section"
+  coach    | "coach NAME"                 | "an hour on one singer's ear and confidence"
   help     | "help"                       | "this list"
   quit     | "quit"                       | "leave the game"
 }
@@ -93,6 +95,9 @@ pub fn parse(game: Game, line: Str) -> Command? {
     (:swap, [one, other]) => {
       :order(:stand([read_singer(game, one)], game.choir.members[read_singer(game, other)].place))
     }
+    (:rehearse, [number]) => :order(:rehearse(read_song(game, number), none))
+    (:rehearse, [number, part]) => :order(:rehearse(read_song(game, number), read_part(part)))
+    (:coach, [name]) => :order(:coach(read_singer(game, name)))
     (:quit, []) => :quit
     else => fail Misread { message: "Write it as: {verb.usage}" }
   }

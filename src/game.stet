@@ -1,11 +1,11 @@
 // The state of a game, and the orders that change it.
 import random { Rng }
 import ./calendar { Term }
-import ./choir { Choir }
+import ./choir { Choir, SingerId }
 import ./composer { compose, new_title }
 import ./concerts { PastConcert, longest_program, shortest_program }
 import ./music { Part }
-import ./practice { Practice }
+import ./practice { Practice, attends }
 import ./recruits { founding_choir }
 import ./risers { Place, places_per_row }
 import ./singers { Percent }
@@ -64,15 +64,23 @@ pub type Order =
   | program(List<SongId>)
   | assign(singers: List<Size>, part: Part, song: SongId?)  // With no song, it's for all of them.
   | stand(singers: List<Size>, first: Place)  // They go side by side, from that place to the right.
+  | rehearse(song: SongId, section: Part?)  // With no section, it's for everyone.
+  | coach(singer: Size)
 
-pub table Refusal | message: Str {
-  program_size    | "A program is two or three songs."
-  repeated_song   | "A song can be in the program only once."
-  repeated_singer | "A singer can stand in only one place."
-  row_too_short   | "They'd run off the end of the row."
+pub fn Order.takes_an_hour(self) -> Bool { self is :rehearse(_, _) | :coach(_) }
+
+pub table Refusal  | message: Str {
+  program_size     | "A program is two or three songs."
+  repeated_song    | "A song can be in the program only once."
+  repeated_singer  | "A singer can stand in only one place."
+  row_too_short    | "They'd run off the end of the row."
+  no_hours         | "This term's rehearsal hours are all gone."
+  empty_section    | "Nobody has that part in that song."
+  nothing_to_learn | "There's nothing left to learn there, so keep the hour."
 }
 
 fn Game.refusal(self, order: Order) -> Refusal? {
+  if order.takes_an_hour() and @hours_left == 0 { return :no_hours }
   match order {
     :program(songs) => {
       if not shortest_program <= songs.size <= longest_program { return :program_size }
@@ -83,6 +91,17 @@ fn Game.refusal(self, order: Order) -> Refusal? {
       if Set.of(singers).size < singers.size { return :repeated_singer }
       if first.column + singers.size > places_per_row { return :row_too_short }
     }
+    :rehearse(song, section) => {
+      attending = @choir.members.filter(member => attends(member, song, section))
+      if attending.is_empty() { return :empty_section }
+      if attending.all(member => @practice.known_by(member, song) == 100) {
+        return :nothing_to_learn
+      }
+    }
+    :coach(at) => {
+      singer = @choir.members[at].singer
+      if singer.coached() == singer { return :nothing_to_learn }
+    }
   }
 
   none
@@ -92,15 +111,35 @@ pub fn Game.obey(edit self, order: Order) {
   // An order that's refused costs nothing.
   claim if fails { identical(self, old self) }
 
-  // No change of part, place or program touches what anyone has rehearsed.
-  claim identical(@practice, old @practice)
+  // Only a rehearsal touches what anyone has rehearsed, so a change of part never does.
+  claim order is :rehearse(_, _) or identical(@practice, old @practice)
+
+  // A rehearsal teaches only its own song, and only the part that each singer has in it now.
+  claim every singer: SingerId, song: SongId, part: Part {
+    @practice.of(singer, song, part) == (old @practice).of(singer, song, part)
+      or (order is :rehearse(rehearsed, _)
+        and rehearsed == song
+        and any member in @choir.members { member.id == singer and member.part(song) == part })
+  }
+
+  // Each rehearsal or lesson takes an hour that was left, and nothing else takes any time.
+  claim if succeeds and order is :rehearse(_, _) | :coach(_) {
+    old @hours_left >= 1 and @hours_left == old @hours_left - 1
+  } else {
+    @hours_left == old @hours_left
+  }
+
+  claim @term == old @term
 
   if @refusal(order) is some(reason) { fail reason }
+  if order.takes_an_hour() { @hours_left -= 1 }
   match order {
     :program(songs) => @program = songs
     :assign(singers, part, song) => for at in singers { @choir.assign(at, part, song) }
     :stand(singers, first) => for step, at in singers {
       @choir.stand(at, Place { ..first, column: first.column + step })
     }
+    :rehearse(song, section) => @practice.rehearse(@choir.members, song, section)
+    :coach(at) => @choir.update(at, @choir.members[at].singer.coached())
   }
 }

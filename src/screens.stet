@@ -101,6 +101,16 @@ fn known_label(game: Game, song: Song, members: [Member]) -> Text {
   "{members.sum(member => game.practice.known_by(member, song.id)) / members.size}%"
 }
 
+fn singers_of(game: Game, song: Song, part: Part) -> List<Member> {
+  game.choir.members.filter(member => member.part(song.id) == part)
+}
+
+pub fn progress(game: Game, song: Song) -> Text {
+  sections =
+    Part.all.map(part => "{part.section} {known_label(game, song, singers_of(game, song, part))}")
+  "Known: {sections.join(", ")}."
+}
+
 pub fn library(game: Game) -> Text {
   var lines: List<List<Text>> = [["No", "Title", "Mood", "Grade", "Appeal", "Known", "Last sung"]]
   for song in game.library {
@@ -119,7 +129,7 @@ pub fn library(game: Game) -> Text {
 }
 
 fn part_sheet(game: Game, song: Song, part: Part) -> Text {
-  members = game.choir.members.filter(member => member.part(song.id) == part)
+  members = singers_of(game, song, part)
   range = song.range(part)
   var text =
     "{capitalized(part.name)}, {range.text()}: {members.size.with_noun("singer", "singers")}"

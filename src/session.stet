@@ -26,6 +26,16 @@ fn confirmation(game: Game, order: Order) -> Text {
       paragraph("{names} will sing {part.name} in {scope}.")
     }
     :stand(_, _) => screens.rows(game)
+    :rehearse(id, section) => {
+      song = game.song(id)
+      who = if section is some(part) { "The {part.section} spend" } else { "The choir spends" }
+      "{who} an hour on {song.title}. Hours left: {game.hours_left}.\n{screens.progress(game, song)}"
+    }
+    :coach(at) => {
+      singer = game.choir.members[at].singer
+      "After an hour with you, {singer.name} has ear {singer.ear} and confidence {singer.confidence}. "
+        + "Hours left: {game.hours_left}."
+    }
   }
 }
 

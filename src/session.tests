@@ -61,3 +61,37 @@ test "an order that's refused says why, and none of it is done" {
   var game = Game.new(1)
   expect say(edit game, line) == reply and game == Game.new(1)
 }
+
+test "a singer who switches parts leaves the practice behind" {
+  var game = Game.new(1)
+  _ = say(edit game, "rehearse 7")
+  expect say(edit game, "rehearse 7 bass").lines() == [
+    "The basses spend an hour on Psalm of the Marsh. Hours left: 4.",
+    "Known: sopranos 15%, altos 15%, tenors 15%, basses 55%.",
+  ]
+  _ = say(edit game, "assign wilf tenor")
+  expect say(edit game, "song 7").contains(": 3 singers, 10% known")
+  expect say(edit game, "singer wilf").ends_with("Knows Psalm of the Marsh (7): bass 55%")
+}
+
+test "there are six hours, for rehearsals and lessons together" {
+  var game = Game.new(1)
+  expect say(edit game, "coach luca")
+    == "After an hour with you, Luca has ear 56 and confidence 72. Hours left: 5."
+  for _ in 0..5 {
+    expect say(edit game, "rehearse 1").starts_with("The choir spends")
+  }
+
+  expect say(edit game, each("rehearse 2", "coach kit"))
+    == "This term's rehearsal hours are all gone."
+}
+
+test "an hour that would teach nothing isn't spent" {
+  var game = Game.new(1)
+  for _ in 0..3 { _ = say(edit game, "rehearse 1 bass") }
+  expect say(edit game, "rehearse 1 bass")
+    == "There's nothing left to learn there, so keep the hour."
+  _ = say(edit game, "assign ivo hugo bass")
+  expect say(edit game, "rehearse 1 tenor") == "Nobody has that part in that song."
+  expect game.hours_left == 3
+}

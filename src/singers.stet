@@ -72,6 +72,11 @@ pub fn Singer.strength(self) -> Percent { (2 * @ear + @confidence) / 3 }
 
 pub fn Singer.is_star(self) -> Bool { @strength() >= 75 }
 
+// An hour alone with the director, which lasts beyond any one song.
+pub fn Singer.coached(self) -> Singer {
+  Singer { ..self, ear: adjusted(@ear, 3 + @talent.growth), confidence: adjusted(@confidence, 8) }
+}
+
 // The part whose usual compass they can reach the most of.
 pub fn Singer.natural_part(self) -> Part {
   if @stage() is :settled { return @voice.adult }
