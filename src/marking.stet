@@ -35,8 +35,12 @@ fn share_sung(sung: Sung, line: Line) -> Percent {
 fn credit(own_part: Part, sung: Sung, passage: Passage) -> Int {
   part = sung.part else return 0
   share = share_sung(sung, passage.line(part))
-  if part != own_part { return -clash_cost * share / 100 }
-  if sung.outcome is :holds { share } else { share * follower_credit / 100 }
+  match sung.showing(own_part) {
+    :held => share
+    :leaned => share * follower_credit / 100
+    :pulled => -clash_cost * share / 100
+    :lost => 0
+  }
 }
 
 // How well the audience can hear one part's line, from whoever is on it.

@@ -20,6 +20,17 @@ pub data Sung {
   notes: [Pitch?; notes_per_line],  // A none is a silence.
 }
 
+// What an outcome comes to, for the singer and the audience.
+pub type Showing = held | leaned | pulled | lost
+
+pub fn Sung.showing(self, own_part: Part) -> Showing {
+  match @outcome {
+    :holds => :held
+    :follows(_) => if @part == own_part { :leaned } else { :pulled }
+    :lost => :lost
+  }
+}
+
 fn voice_line(member: Member, line: Line) -> [Pitch?; notes_per_line] {
   range = member.singer.range()
   arrays.map(line.notes, written => range.voice(written))

@@ -1,0 +1,172 @@
+// The local paper's account of a concert, passage by passage.
+import arrays
+import ./calendar { occasion, term_name }
+import ./choir { Member }
+import ./concerts { Concert, Performance, SungPassage }
+import ./marking { fullness }
+import ./music { Part }
+import ./prose { capitalized, listed, paragraph }
+import ./singers { Percent }
+import ./singing { Showing, Sung }
+import ./songs { Passage, SongId }
+
+const thin_line = 60
+
+table impressions(mark: Percent) -> [Text; 4] {
+  90..=100 => ["Glorious.", "The hall held its breath.", "It rang like a bell.", "Spine-tingling."]
+  75..=89  => ["Warm and sure.", "Handsomely sung.", "A good, full sound.", "Heads nodded along."]
+  55..=74  => ["Frayed at the edges.", "It held, just.", "Brave, if blurred.", "A little muddy."]
+  30..=54  => ["A tangle.", "Parents studied their shoes.", "Heavy going.", "The seams showed."]
+  else     => ["It fell apart.", "The pianist played on alone.", "A shipwreck.", "Best forgotten."]
+}
+
+table verdict(score: Percent) -> Str {
+  78..=100 => "***** A night that the town will talk about for years."
+  64..=77  => "**** A fine concert, and a long ovation."
+  50..=63  => "*** An enjoyable evening, warmly received."
+  35..=49  => "** Polite applause, mostly from relatives."
+  else     => "* The refreshments were excellent."
+}
+
+// One passage of a concert. `turn` picks among wordings, so that neighboring passages differ.
+data Scene { members: [Member], song: SongId, passage: read Passage, sung: [Sung], turn: Size }
+
+fn Scene.name(self, at: Size) -> Text { @members[at].singer.name }
+fn Scene.showing(self, at: Size) -> Showing { @sung[at].showing(@members[at].part(@song)) }
+fn Scene.wording(self, choices: [Text]) -> Text { choices[@turn % choices.size] }
+
+fn Scene.names_where(self, is_named: fn(Size) -> Bool) -> List<Text> {
+  var names = List<Text>()
+  for at in 0..@members.size {
+    if is_named(at) { names.push(@name(at)) }
+  }
+
+  names
+}
+
+fn Scene.followers(self, leader: Size, showing: Showing) -> List<Text> {
+  @names_where(at => @sung[at].outcome == :follows(leader) and @showing(at) == showing)
+}
+
+// How a section got through its difficult passage, if this is one.
+fn Scene.hazard_sentence(self, part: Part) -> Text? {
+  hazard = (try @passage.line(part).hazard).description
+  section = @names_where(at => @members[at].part(@song) == part).size
+  if section == 0 { return none }
+  stayed = @names_where(at => @members[at].part(@song) == part and @sung[at].part == part).size
+  if stayed == section {
+    "The {part.section} {@wording(["cleared", "came through", "made light of"])} their {hazard}."
+  } else if stayed == 0 {
+    "The {part.section} {@wording(["foundered on", "came to grief on", "were undone by"])} their {hazard}."
+  } else {
+    "{stayed} of the {section} {part.section} got through their {hazard}."
+  }
+}
+
+fn Scene.leading_sentence(self) -> Text? {
+  var clauses = List<Text>()
+  for leader in 0..@members.size {
+    helped = @followers(leader, :leaned)
+    if not helped.is_empty() {
+      clauses.push("{@name(leader)} {@wording(["carried", "steadied", "led"])} {listed(helped)}")
+    }
+  }
+
+  if clauses.is_empty() { none } else { clauses.join("; ") + "." }
+}
+
+fn Scene.pulling_sentences(self) -> List<Text> {
+  var sentences = List<Text>()
+  for leader, member in @members {
+    strays = @followers(leader, :pulled)
+    if strays.is_empty() { continue }
+    verb = @wording(["followed", "drifted after", "went with", "slid after"])
+    sentences.push(
+      "{listed(strays)} {verb} {@name(leader)} onto the {member.part(@song).name} line."
+    )
+  }
+
+  sentences
+}
+
+fn Scene.lost_sentence(self) -> Text? {
+  lost = @names_where(at => @showing(at) == :lost)
+  if lost.is_empty() { return none }
+  fate = @wording(["fell silent", "lost the thread", "could only mouth the words"])
+  "With nobody to follow, {listed(lost)} {fate}."
+}
+
+fn Scene.skipped_a_note(self, at: Size) -> Bool {
+  @sung[at].part is not none and @sung[at].notes.has(none)
+}
+
+fn Scene.moved_a_note(self, at: Size) -> Bool {
+  part = @sung[at].part else return false
+  @sung[at].notes != arrays.map(@passage.line(part).notes, note => some(note))
+}
+
+fn Scene.range_sentences(self) -> List<Text> {
+  var sentences = List<Text>()
+  skipping = @names_where(at => @skipped_a_note(at))
+  moving = @names_where(at => @moved_a_note(at) and not @skipped_a_note(at))
+  if not skipping.is_empty() {
+    sentences.push("{listed(skipping)} left gaps where the notes were out of reach.")
+  }
+
+  if not moving.is_empty() {
+    sentences.push("{listed(moving)} had to jump an octave to stay in range.")
+  }
+
+  sentences
+}
+
+fn lines_were(parts: [Part], state: Str) -> Text? {
+  if parts.is_empty() { return none }
+  "The {listed(parts.map(part => copy part.name))} {if parts.size == 1 { "line was" } else { "lines were" }} {state}."
+}
+
+fn Scene.balance_sentences(self) -> List<Text> {
+  missing = Part.all.filter(part => fullness(@members, @sung, @passage, part) == 0)
+  thin = Part.all.filter(part => 0 < fullness(@members, @sung, @passage, part) < thin_line)
+  [lines_were(missing, "missing"), lines_were(thin, "thin")].filter_map(sentence => sentence)
+}
+
+pub fn describe_passage(members: [Member], song: SongId, heard: SungPassage, turn: Size) -> Text {
+  scene = Scene { members, song, passage: heard.passage, sung: heard.sung, turn }
+  var sentences: List<Text> = [
+    "{capitalized(heard.passage.name)} ({heard.mark}): {scene.wording(impressions(heard.mark))}",
+  ]
+  if heard.sung.all(each => each.outcome is :lost) {
+    return sentences[0] + " Not one singer found the note."
+  }
+
+  sentences.append(Part.all.filter_map(part => scene.hazard_sentence(part)))
+  if heard.sung.all(each => each.outcome is :holds) {
+    sentences.push("Everyone held their own line.")
+  }
+
+  if scene.leading_sentence() is some(sentence) { sentences.push(sentence) }
+  sentences.append(scene.pulling_sentences())
+  if scene.lost_sentence() is some(sentence) { sentences.push(sentence) }
+  sentences.append(scene.range_sentences())
+  sentences.append(scene.balance_sentences())
+  sentences.join(" ")
+}
+
+pub fn score_line(performance: Performance) -> Text {
+  "{performance.song.title}: singing {performance.mark()}, appeal {performance.appeal}, score {performance.score()}"
+}
+
+pub fn review(concert: Concert) -> Text {
+  var text = "THE GAZETTE on {occasion(concert.term).title} ({term_name(concert.term)})\n"
+  for number, performance in concert.performances {
+    text.add("\n{score_line(performance)}\n")
+    for at, heard in performance.passages {
+      turn = concert.term + number + at
+      description = describe_passage(concert.members, performance.song.id, heard, turn)
+      text.add("  {paragraph(description, 4).trim_start()}\n")
+    }
+  }
+
+  text + "\n{verdict(concert.score())} Score: {concert.score()}."
+}
