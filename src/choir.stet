@@ -90,3 +90,10 @@ pub fn Choir.update(edit self, at: Size, take singer: Singer) {
 
   @members[at].singer = singer
 }
+
+pub fn Choir.release(edit self, at: Size) {
+  require at < @members.size
+  claim @members.size == old @members.size - 1 and @admitted == old @admitted
+
+  _ = @members.remove(at)
+}
