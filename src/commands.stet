@@ -15,6 +15,7 @@ pub type Command =
   | songs
   | song(SongId)
   | order(Order)
+  | concert
   | quit
 
 table Verb | usage: Str                   | purpose: Str {
@@ -30,6 +31,7 @@ table Verb | usage: Str                   | purpose: Str {
   swap     | "swap NAME NAME"             | "have two singers change places"
   rehearse | "rehearse N [PART]"          | "an hour with everyone, or with one section"
   coach    | "coach NAME"                 | "an hour on one singer's ear and confidence"
+  concert  | "concert"                    | "sing the program, and end the term"
   help     | "help"                       | "this list"
   quit     | "quit"                       | "leave the game"
 }
@@ -98,6 +100,7 @@ pub fn parse(game: Game, line: Str) -> Command? {
     (:rehearse, [number]) => :order(:rehearse(read_song(game, number), none))
     (:rehearse, [number, part]) => :order(:rehearse(read_song(game, number), read_part(part)))
     (:coach, [name]) => :order(:coach(read_singer(game, name)))
+    (:concert, []) => :concert
     (:quit, []) => :quit
     else => fail Misread { message: "Write it as: {verb.usage}" }
   }

@@ -1,14 +1,15 @@
 // The state of a game, and the orders that change it.
 import random { Rng }
-import ./calendar { Term }
+import ./calendar { Term, occasion, term_count, year }
 import ./choir { Choir, SingerId }
 import ./composer { compose, new_title }
-import ./concerts { PastConcert, longest_program, shortest_program }
+import ./concerts { Concert, PastConcert, appeal, longest_program, perform, shortest_program }
+import ./growth { News, pass_term }
 import ./music { Part }
 import ./practice { Practice, attends }
 import ./recruits { founding_choir }
 import ./risers { Place, places_per_row }
-import ./singers { Percent }
+import ./singers { Percent, Singer }
 import ./songs { Grade, Mood, Song, SongId }
 
 pub const hours_per_term = 6
@@ -26,6 +27,11 @@ const first_songs: List<(Mood, Grade)> = [
   (:tender, 3),
 ]
 
+// On the night, each singer's readiness is off by up to this much in each passage.
+pub const nerves = 8
+
+pub data Leaver { singer: Singer, has_graduated: Bool }
+
 pub type Game {
   pub readonly seed: u64,
   pub readonly term: Term = 0,
@@ -36,10 +42,14 @@ pub type Game {
   pub readonly program: List<SongId> = [],
   pub readonly practice: Practice = Practice.new(),
   pub readonly past: List<PastConcert> = [],
+  pub readonly leavers: List<Leaver> = [],
 }
+  // Each earlier term had exactly one concert, and so has the last once the game is over.
+  claim @past.size == @term or (@past.size == 30 and @term == 29)
+  claim every at, concert in @past { concert.term == at }
 
 // Each use of chance has its own numbers in each term, so no order can reroll another's luck.
-type Chance = children | music
+type Chance = children | music | nerves
 
 fn dice(seed: u64, term: Term, chance: Chance) -> Rng {
   random.stream(seed, term * Chance.all.size + Int(chance))
@@ -56,6 +66,8 @@ fn Game.add_song(edit self, mood: Mood, grade: Grade, edit rng: Rng) {
   title = new_title(mood, @library, edit rng)
   @library.push(compose(SongId(@library.size + 1), title, mood, grade, edit rng))
 }
+
+pub fn Game.is_over(self) -> Bool { @past.size == term_count }
 
 pub fn Game.song(self, id: SongId) -> read Song { @library[Int(id) - 1] }
 
@@ -77,9 +89,12 @@ pub table Refusal  | message: Str {
   no_hours         | "This term's rehearsal hours are all gone."
   empty_section    | "Nobody has that part in that song."
   nothing_to_learn | "There's nothing left to learn there, so keep the hour."
+  no_program       | "Pick a program first, as in: program 1 2 3"
+  game_over        | "Your ten years are over."
 }
 
 fn Game.refusal(self, order: Order) -> Refusal? {
+  if @is_over() { return :game_over }
   if order.takes_an_hour() and @hours_left == 0 { return :no_hours }
   match order {
     :program(songs) => {
@@ -142,4 +157,57 @@ pub fn Game.obey(edit self, order: Order) {
     :rehearse(song, section) => @practice.rehearse(@choir.members, song, section)
     :coach(at) => @choir.update(at, @choir.members[at].singer.coached())
   }
+}
+
+pub data Evening { concert: Concert, news: List<News> }
+
+// Sings the program, and then moves on to the next term if there is one.
+pub fn Game.hold_concert(edit self) -> Evening {
+  claim fails == ((old @past).size == 30 or (old @program).is_empty())
+  claim if fails { identical(self, old self) } else { @past.size == old @past.size + 1 }
+  claim identical(@practice, old @practice)
+
+  if @is_over() { fail Refusal.game_over }
+  if @program.is_empty() { fail Refusal.no_program }
+
+  var luck = dice(@seed, @term, :nerves)
+  performances = @program.map(id => {
+    song = @song(id)
+    perform(
+      @choir.members,
+      @practice,
+      song,
+      appeal(song, @term, @past),
+      () => luck.between(-nerves, nerves),
+    )
+  })
+
+  concert = Concert { term: @term, members: @choir.members, performances }
+
+  @reputation = (3 * @reputation + concert.score() + 2) / 4
+  @past.push(PastConcert { term: @term, songs: @program, score: concert.score() })
+  if @term == term_count - 1 { return Evening { concert, news: [] } }
+
+  @term += 1
+  news = @begin_term(concert)
+  Evening { concert, news }
+}
+
+fn Game.begin_term(edit self, last_concert: Concert) -> List<News> {
+  var children = dice(@seed, @term, :children), music = dice(@seed, @term, :music)
+  @hours_left = hours_per_term
+  @program = []
+
+  // Each term brings a song for its occasion, and they get harder over the years.
+  grade = music.between(2 + year(@term) / 6, min(3 + year(@term) / 3, 5))
+  @add_song(occasion(@term).mood, grade, edit music)
+
+  former_names = @leavers.map(leaver => leaver.singer.name)
+  news = pass_term(edit @choir, last_concert, @reputation, former_names, edit children)
+  for item in news {
+    if item is :graduated(singer) { @leavers.push(Leaver { singer, has_graduated: true }) }
+    if item is :gave_up(singer) { @leavers.push(Leaver { singer, has_graduated: false }) }
+  }
+
+  news
 }

@@ -1,8 +1,10 @@
 // Answers each of the player's lines.
 import ./calendar { years }
+import ./chronicle
 import ./commands { Command }
 import ./game { Game, Order }
 import ./prose { listed, paragraph }
+import ./review { review }
 import ./screens
 
 pub data Reply { text: Text, is_last: Bool = false }
@@ -52,6 +54,16 @@ fn carry_out(edit game: Game, command: Command) -> Text {
       game.obey(order)
       confirmation(game, order)
     }
+    :concert => {
+      evening = game.hold_concert()
+      afterward = if game.is_over() {
+        chronicle.farewell(game)
+      } else {
+        "{chronicle.bulletin(game, evening.news)}\n\n{screens.status(game)}"
+      }
+
+      "{review(evening.concert)}\n\n{afterward}"
+    }
     :quit => "You put down the baton."
   }
 }
@@ -60,5 +72,5 @@ fn carry_out(edit game: Game, command: Command) -> Text {
 pub fn respond(edit game: Game, line: Str) -> Reply? {
   command = try (commands.parse(game, line) catch e { return Reply { text: e.message } })
   text = carry_out(edit game, command) catch refusal { copy refusal.message }
-  Reply { text, is_last: command is :quit }
+  Reply { text, is_last: command is :quit or game.is_over() }
 }

@@ -95,3 +95,27 @@ test "an hour that would teach nothing isn't spent" {
   expect say(edit game, "rehearse 1 tenor") == "Nobody has that part in that song."
   expect game.hours_left == 3
 }
+
+test "a concert needs a program, and then begins a new term" {
+  var game = Game.new(1)
+  expect say(edit game, "concert") == "Pick a program first, as in: program 1 2 3"
+  for line in ["program 1 6", "rehearse 6"] { _ = say(edit game, line) }
+  reply = say(edit game, "concert")
+  expect reply.starts_with("THE GAZETTE on Lantern Night (Year 1, autumn)")
+  expect reply.contains("== Year 1, spring (concert 2 of 30) ==")
+  expect game.hours_left == 6 and game.program.is_empty() and game.library.size == 10
+  expect say(edit game, "singer wilf").ends_with("(6): bass 15%")
+}
+
+test "even a neglected choir gives thirty concerts, and no more" (seed: u64) {
+  var game = Game.new(seed)
+  for number in 1..=30 {
+    _ = say(edit game, "program {game.library.size} 8")
+    reply = respond(edit game, "concert") else panic("a concert gets a reply")
+    expect reply.text.starts_with("THE GAZETTE") and reply.is_last == (number == 30)
+    expect reply.text.contains("TEN YEARS ON") == (number == 30)
+    expect Set.of(game.choir.names()).size == game.choir.members.size
+  }
+
+  expect say(edit game, each("concert", "rehearse 1")) == "Your ten years are over."
+}

@@ -1,0 +1,74 @@
+// The choir's story: the news between terms, and the look back at the end.
+import ./calendar { occasion, term_name }
+import ./game { Game }
+import ./growth { News }
+import ./prose { listed, paragraph }
+import ./singers { Singer }
+
+fn voice_news(singer: Singer) -> Text {
+  change = match singer.stage() {
+    :child => panic("a voice never changes back")
+    :wobbling => "has turned breathy for a term"
+    :slipping => "is starting to break"
+    :cracking => "is cracking badly"
+    :dropping => "has dropped again"
+    :settled => "has settled as {singer.voice.adult.name}"
+  }
+
+  "{singer.name}'s voice {change}, and now spans {singer.range().text()}."
+}
+
+// Parts are the player's to change, so the news only points out a poor fit.
+fn part_advice(game: Game, singer: Singer) -> Text {
+  member = game.choir.members[game.choir.find(singer.name) else panic("the singer has stayed")]
+  if member.section == singer.natural_part() { return "" }
+  " {singer.name} is still with the {member.section.section}, but {singer.natural_part().name} would fit better."
+}
+
+fn news_text(game: Game, item: News) -> Text {
+  match item {
+    :graduated(singer) => if singer.is_star() {
+      "{singer.name} graduates a star, and leaves a hole that everyone will hear."
+    } else {
+      "{singer.name} graduates, with a card that everyone has signed."
+    }
+    :gave_up(singer) =>
+      "{singer.name} has been lost too often, and gives up the choir at {singer.age()}."
+    :joined(singer) => "{singer.name}, {singer.age()}, joins the {singer.natural_part().section}: "
+      + "{singer.talent.description}, with strength {singer.strength()}."
+    :voice_changed(singer) => voice_news(singer) + part_advice(game, singer)
+    :became_star(singer) => "{singer.name} has become a star."
+    :losing_heart(singer) => "{singer.name} is losing heart, and needs a lesson or a good neighbor."
+    :last_year(singer) => "This is {singer.name}'s last year."
+  }
+}
+
+// `game` is at the start of the new term.
+pub fn bulletin(game: Game, news: [News]) -> Text {
+  song = game.library.last() else panic("the library is never empty")
+  items = news.map(item => news_text(game, item))
+    + ["New in the library: {song.title} ({Int(song.id)}), {song.mood.name}, grade {song.grade}."]
+  "OVER THE HOLIDAYS\n" + items.map(item => "- " + paragraph(item, 2).trim_start()).join("\n")
+}
+
+table legacy(average_score: Int) -> Str {
+  70..=100 => "They name the hall after you."
+  58..=69  => "Other towns now send their children to your choir."
+  45..=57  => "You leave a sound choir, and the town is sorry to see you go."
+  30..=44  => "The committee thanks you, and gives you a clock."
+  else     => "The committee has already advertised the post."
+}
+
+pub fn farewell(game: Game) -> Text {
+  best = game.past.max_by(concert => concert.score) else panic("the game is over")
+  average = game.past.sum(concert => concert.score) / game.past.size
+  graduates = game.leavers.filter(leaver => leaver.has_graduated).map(leaver => leaver.singer)
+  stars = graduates.filter(singer => singer.is_star()).map(singer => singer.name)
+  var story = "{game.choir.admitted} children sang for you: {graduates.size} graduated, "
+    + "{game.leavers.size - graduates.size} gave up, and {game.choir.members.size} are still in the rows. "
+  if not stars.is_empty() { story.add("The town still talks of {listed(stars)}. ") }
+  story.add(
+    "Your finest night was {occasion(best.term).title} ({term_name(best.term)}), which scored {best.score}."
+  )
+  "TEN YEARS ON\n{paragraph(story)}\n\nFinal score: {average}. {legacy(average)}"
+}
