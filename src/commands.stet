@@ -15,6 +15,7 @@ pub type Command =
   | songs
   | song(SongId)
   | order(Order)
+  | preview(List<SongId>)  // With no songs, it's of the program.
   | concert
   | quit
 
@@ -31,6 +32,7 @@ table Verb | usage: Str                   | purpose: Str {
   swap     | "swap NAME NAME"             | "have two singers change places"
   rehearse | "rehearse N [PART]"          | "an hour with everyone, or with one section"
   coach    | "coach NAME"                 | "an hour on one singer's ear and confidence"
+  preview  | "preview [N...]"             | "see how the program would go; it's free"
   concert  | "concert"                    | "sing the program, and end the term"
   help     | "help"                       | "this list"
   quit     | "quit"                       | "leave the game"
@@ -100,6 +102,7 @@ pub fn parse(game: Game, line: Str) -> Command? {
     (:rehearse, [number]) => :order(:rehearse(read_song(game, number), none))
     (:rehearse, [number, part]) => :order(:rehearse(read_song(game, number), read_part(part)))
     (:coach, [name]) => :order(:coach(read_singer(game, name)))
+    (:preview, numbers) => :preview(numbers.map(number => read_song(game, number)))
     (:concert, []) => :concert
     (:quit, []) => :quit
     else => fail Misread { message: "Write it as: {verb.usage}" }

@@ -2,7 +2,8 @@
 import ./calendar { years }
 import ./chronicle
 import ./commands { Command }
-import ./game { Game, Order }
+import ./game { Game, Order, Refusal }
+import ./preview { preview }
 import ./prose { listed, paragraph }
 import ./review { review }
 import ./screens
@@ -53,6 +54,10 @@ fn carry_out(edit game: Game, command: Command) -> Text {
     :order(order) => {
       game.obey(order)
       confirmation(game, order)
+    }
+    :preview(songs) => {
+      if songs.is_empty() and game.program.is_empty() { fail Refusal.no_program }
+      preview(game, if songs.is_empty() { game.program } else { songs })
     }
     :concert => {
       evening = game.hold_concert()

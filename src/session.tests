@@ -119,3 +119,12 @@ test "even a neglected choir gives thirty concerts, and no more" (seed: u64) {
 
   expect say(edit game, each("concert", "rehearse 1")) == "Your ten years are over."
 }
+
+test "a preview is of the program unless it names songs, and changes nothing" {
+  var game = Game.new(1)
+  expect say(edit game, "preview") == "Pick a program first, as in: program 1 2 3"
+  _ = say(edit game, "program 6 1")
+  before = game
+  expect say(edit game, "preview") == say(edit game, "preview 6 1")
+  expect game == before
+}
