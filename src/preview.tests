@@ -1,10 +1,10 @@
 test "a preview shows who would lean, stray or be lost" {
   lines = preview(Game.new(1), [SongId(1)]).lines().map(line => copy line)
   expect lines[..4] == [
-    "Letter from the Millpond: singing 55, appeal 68, score 37",
-    "               opening 75  verse 83   bridge 27   finale 35",
-    "  A1 S Ines    ok          ok         LOST        ok",
-    "  A2 S Esme    <Ines       <Ines      LOST        <Ines",
+    "Letter from the Millpond: singing 65, appeal 68, score 44",
+    "               opening 75  verse 83   bridge 70   finale 35",
+    "  A2 S Esme    <Ines       <Ines      <Ines       <Ines",
+    "  A3 A Imogen  <Lotte      <Lotte     <Lotte      LOST",
   ]
   expect lines.has("  B6 T Hugo    ok?         ok?        BASS<Tomas  ok?")
 }

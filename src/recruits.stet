@@ -77,6 +77,9 @@ pub fn founding_choir(edit rng: Rng) -> Choir {
     // The older ones have had years in the choir already.
     singer.ear = adjusted(singer.ear, 3 * (age - 9))
     singer.confidence = adjusted(singer.confidence, 2 * (age - 9))
+
+    // The first is a star, whom the player has just one year to replace.
+    if choir.members.is_empty() { singer = Singer { ..singer, ear: 92, confidence: 90 } }
     choir.admit(singer)
   }
 

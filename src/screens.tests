@@ -5,8 +5,8 @@ test "the rows are drawn with the front at the bottom" {
     "   S 53                          A 46",
     "B  Juno      Seth      .         Willa     .         Hugo      Tomas",
     "   S 59      S 33                A 52                T 54      B 57",
-    "A  Ines      Esme      Imogen    Lotte     Kit       Ivo       Wilf*",
-    "   S 62      S 42      A 34      A 57      A 34      T 67      B 75",
+    "A  Ines*     Esme      Imogen    Lotte     Kit       Ivo       Wilf",
+    "   S 91      S 42      A 34      A 57      A 34      T 67      B 75",
   ]
 }
 

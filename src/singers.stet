@@ -70,7 +70,7 @@ pub fn Singer.range(self) -> Range { usual_range(@stage(), @voice.adult).shifted
 // How surely and how loudly they sing, whatever the song.
 pub fn Singer.strength(self) -> Percent { (2 * @ear + @confidence) / 3 }
 
-pub fn Singer.is_star(self) -> Bool { @strength() >= 75 }
+pub fn Singer.is_star(self) -> Bool { @strength() >= 90 }
 
 // An hour alone with the director, which lasts beyond any one song.
 pub fn Singer.coached(self) -> Singer {
