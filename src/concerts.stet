@@ -4,7 +4,7 @@ import ./choir { Member }
 import ./marking { mark_passage }
 import ./practice { Practice }
 import ./singers { Percent }
-import ./singing { Sung, sing_passage }
+import ./singing { Sung, is_pulled_only_within_earshot, sing_passage, stays_in_range }
 import ./songs { Passage, Song, SongId }
 
 pub const shortest_program = 2
@@ -47,6 +47,15 @@ pub fn Concert.score(self) -> Percent {
   if @performances.size < longest_program { average * short_program_percent / 100 } else { average }
 }
 
+// Every passage of the song was sung, within the rules of range and earshot.
+pub spec fn keeps_the_rules(members: [Member], performance: Performance) -> Bool {
+  performance.passages.size == 4 and every at, heard in performance.passages {
+    heard.passage == performance.song.passages[at]
+      and stays_in_range(members, heard.sung)
+      and is_pulled_only_within_earshot(members, performance.song.id, heard.sung)
+  }
+}
+
 // `nerves` is asked once for each singer in each passage.
 pub fn perform(
   members: [Member],
@@ -55,6 +64,8 @@ pub fn perform(
   best_score: Percent,
   nerves: fn() -> Int,
 ) -> Performance {
+  claim result.song == song and keeps_the_rules(members, result)
+
   var passages = List<SungPassage>()
   for passage in song.passages {
     sung = sing_passage(members, practice, song, passage, members.map(_ => nerves()))

@@ -3,7 +3,9 @@ import random { Rng }
 import ./calendar { Term, occasion, term_count, year }
 import ./choir { Choir, SingerId }
 import ./composer { compose, new_title }
-import ./concerts { Concert, PastConcert, appeal, longest_program, perform, shortest_program }
+import ./concerts {
+  Concert, PastConcert, appeal, keeps_the_rules, longest_program, perform, shortest_program,
+}
 import ./growth { News, pass_term }
 import ./music { Part }
 import ./practice { Practice, attends }
@@ -166,6 +168,15 @@ pub fn Game.hold_concert(edit self) -> Evening {
   claim fails == ((old @past).size == 30 or (old @program).is_empty())
   claim if fails { identical(self, old self) } else { @past.size == old @past.size + 1 }
   claim identical(@practice, old @practice)
+
+  // The concert is sung by the choir as it stood that night, before anyone grew.
+  claim if succeeds {
+    identical(result.concert.members, old @choir.members)
+      and result.concert.performances.size == old @program.size
+      and every performance in result.concert.performances {
+        keeps_the_rules(result.concert.members, performance)
+      }
+  }
 
   if @is_over() { fail Refusal.game_over }
   if @program.is_empty() { fail Refusal.no_program }

@@ -16,10 +16,12 @@ pub table Talent | growth: Int | description: Str {
   gifted         | 5           | "a natural"
 }
 
+pub type Offset = Int where -1 <= it <= 1
+
 pub data Voice {
   adult: Part,      // What it will settle as.
   changes_at: Int,  // The age, in terms, at which it starts to change.
-  offset: Int,      // How many semitones above the usual range it lies, at every stage.
+  offset: Offset,   // How many semitones above the usual range it lies, at every stage.
 }
 
 // A voice that will settle as a tenor or a bass breaks, which takes three terms. The others wobble

@@ -4,7 +4,7 @@ import ./choir { Member }
 import ./music { Part, Pitch }
 import ./practice { Practice }
 import ./risers { carry, is_within_earshot }
-import ./songs { Line, Passage, Song, notes_per_line }
+import ./songs { Line, Passage, Song, SongId, notes_per_line }
 
 const changing_voice_penalty = 8
 const octave_penalty = 2   // For each note that has to move by an octave.
@@ -51,6 +51,20 @@ pub fn margin(member: Member, practice: Practice, song: Song, passage: Passage) 
   readiness - strain - wobble - song.difficulty(line)
 }
 
+// Practice on any other part or song, or by anyone else, makes a singer no readier.
+pub proof fn only_this_part_counts(
+  member: Member,
+  a: Practice,
+  b: Practice,
+  song: Song,
+  passage: Passage,
+) {
+  require a.of(member.id, song.id, member.part(song.id))
+    == b.of(member.id, song.id, member.part(song.id))
+
+  claim margin(member, a, song, passage) == margin(member, b, song, passage)
+}
+
 // Someone who's silent for most of a line isn't holding it, however well they know it.
 fn can_voice(member: Member, line: Line) -> Bool {
   2 * voice_line(member, line).count(note => note is not none) >= notes_per_line
@@ -90,6 +104,30 @@ fn sing_line(member: Member, outcome: Outcome, part: Part, passage: Passage) -> 
   Sung { outcome, part, notes: voice_line(member, passage.line(part)) }
 }
 
+// No singer produces a note outside their current range.
+pub spec fn stays_in_range(members: [Member], sung: [Sung]) -> Bool {
+  sung.size == members.size and every at, member in members {
+    every note in sung[at].notes {
+      if note is some(pitch) {
+        member.singer.range().low <= pitch <= member.singer.range().high
+      }
+    }
+  }
+}
+
+// A singer who's on another part is following someone within earshot, who's holding that part.
+pub spec fn is_pulled_only_within_earshot(members: [Member], song: SongId, sung: [Sung]) -> Bool {
+  sung.size == members.size and every at, member in members {
+    if sung[at].part is some(part) and part != member.part(song) {
+      sung[at].outcome is :follows(leader)
+        and leader < members.size
+        and is_within_earshot(members[leader].place, member.place)
+        and sung[leader].outcome is :holds
+        and sung[leader].part == part
+    }
+  }
+}
+
 // Returns what each member sang, in the same order. `nerves` is each one's luck in this passage.
 pub fn sing_passage(
   members: [Member],
@@ -100,26 +138,8 @@ pub fn sing_passage(
 ) -> List<Sung> {
   require nerves.size == members.size
   claim result.size == members.size
-
-  // No singer produces a note outside their current range.
-  claim every at, member in members {
-    every note in result[at].notes {
-      if note is some(pitch) {
-        member.singer.range().low <= pitch <= member.singer.range().high
-      }
-    }
-  }
-
-  // A singer who's on another part is following someone within earshot, who's holding that part.
-  claim every at, member in members {
-    if result[at].part is some(part) and part != member.part(song.id) {
-      result[at].outcome is :follows(leader)
-        and leader < members.size
-        and is_within_earshot(members[leader].place, member.place)
-        and result[leader].outcome is :holds
-        and result[leader].part == part
-    }
-  }
+  claim stays_in_range(members, result)
+  claim is_pulled_only_within_earshot(members, song.id, result)
 
   // Every note comes from the line that the singer is said to be on, and none in range is left out.
   claim every at, member in members {
