@@ -51,6 +51,18 @@ pub fn bulletin(game: Game, news: [News]) -> Text {
   "OVER THE HOLIDAYS\n" + items.map(item => "- " + paragraph(item, 2).trim_start()).join("\n")
 }
 
+// A line for each concert, with a bar for its score.
+pub fn history(game: Game) -> Text {
+  if game.past.is_empty() { return "You haven't given a concert yet." }
+  lines = game.past.map(concert => {
+    songs = concert.songs.map(id => "{Int(id)}").join(" ")
+    score = "{concert.score}".pad_start(3)
+    "{term_name(concert.term).pad_end(17)}songs {songs.pad_end(9)}{score} {"#".repeat(concert.score / 3)}"
+  })
+
+  lines.map(line => copy line.trim_end()).join("\n")
+}
+
 table legacy(average_score: Int) -> Str {
   70..=100 => "They name the hall after you."
   58..=69  => "Other towns now send their children to your choir."
@@ -70,5 +82,5 @@ pub fn farewell(game: Game) -> Text {
   story.add(
     "Your finest night was {occasion(best.term).title} ({term_name(best.term)}), which scored {best.score}."
   )
-  "TEN YEARS ON\n{paragraph(story)}\n\nFinal score: {average}. {legacy(average)}"
+  "TEN YEARS ON\n{history(game)}\n\n{paragraph(story)}\n\nFinal score: {average}. {legacy(average)}"
 }

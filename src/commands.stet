@@ -8,6 +8,8 @@ import ./songs { SongId }
 // A singer is a position in the choir's members.
 pub type Command =
   | help
+  | rules
+  | history
   | status
   | roster
   | singer(Size)
@@ -34,6 +36,8 @@ table Verb | usage: Str                   | purpose: Str {
   coach    | "coach NAME"                 | "an hour on one singer's ear and confidence"
   preview  | "preview [N...]"             | "see how the program would go; it's free"
   concert  | "concert"                    | "sing the program, and end the term"
+  history  | "history"                    | "your concerts so far"
+  rules    | "rules"                      | "how singing, rehearsal and scores work"
   help     | "help"                       | "this list"
   quit     | "quit"                       | "leave the game"
 }
@@ -79,6 +83,8 @@ pub fn parse(game: Game, line: Str) -> Command? {
     else fail Misread { message: "I don't know {quoted(first)}. Type help for the commands." }
   match (verb, words[1..]) {
     (:help, []) => :help
+    (:rules, []) => :rules
+    (:history, []) => :history
     (:status, []) => :status
     (:roster, []) => :roster
     (:singer, [name]) => :singer(read_singer(game, name))

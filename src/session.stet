@@ -3,6 +3,7 @@ import ./calendar { years }
 import ./chronicle
 import ./commands { Command }
 import ./game { Game, Order, Refusal }
+import ./guide
 import ./preview { preview }
 import ./prose { listed, paragraph }
 import ./review { review }
@@ -14,7 +15,7 @@ pub fn welcome(game: Game) -> Text {
   introduction = paragraph(
     "You have the town's youth choir for {years} years, with a concert every term and never enough "
       + "rehearsal. Voices will break, stars will leave, and anyone who's unsure of a line will sing "
-      + "whatever they hear beside them. Type help for the commands."
+      + "whatever they hear beside them. Type help for the commands, or rules for how it all works."
   )
   "THE CHANGING VOICES (seed {game.seed})\n\n{introduction}\n\n{screens.status(game)}"
 }
@@ -45,6 +46,8 @@ fn confirmation(game: Game, order: Order) -> Text {
 fn carry_out(edit game: Game, command: Command) -> Text {
   match command {
     :help => commands.help()
+    :rules => guide.rules()
+    :history => chronicle.history(game)
     :status => screens.status(game)
     :roster => screens.roster(game)
     :singer(at) => screens.singer_sheet(game, game.choir.members[at])

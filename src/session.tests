@@ -128,3 +128,18 @@ test "a preview is of the program unless it names songs, and changes nothing" {
   expect say(edit game, "preview") == say(edit game, "preview 6 1")
   expect game == before
 }
+
+test "the history has a line for each concert" {
+  var game = Game.new(1)
+  expect say(edit game, "history") == "You haven't given a concert yet."
+  for line in ["program 1 6", "concert"] { _ = say(edit game, line) }
+  score = game.past[0].score
+  expect say(edit game, "history")
+    == "Year 1, autumn   songs 1 6       {score} {"#".repeat(score / 3)}"
+}
+
+test "the help and the rules fit a terminal" {
+  var game = Game.new(1)
+  text = say(edit game, each("help", "rules"))
+  expect text.contains("concert") and text.lines().all(line => line.size <= 80)
+}
