@@ -1,3 +1,4 @@
+import random
 import ./songs { SongId }
 
 fn say(edit game: Game, line: Str) -> Text { respond(edit game, line)?.text else "" }
@@ -142,4 +143,44 @@ test "the help and the rules fit a terminal" {
   var game = Game.new(1)
   text = say(edit game, each("help", "rules"))
   expect text.contains("concert") and text.lines().all(line => line.size <= 80)
+}
+
+// Makes up a line from words that mean something now, which may or may not be a good order.
+fn any_line(game: Game, edit rng: random.Rng) -> Text {
+  names = game.choir.names()
+  (name, other) = (names[rng.below(names.size)], names[rng.below(names.size)])
+  part = ["soprano", "alto", "tenor", "bass"][rng.below(4)]
+  song = rng.between(0, game.library.size)
+  lines: List<Text> = [
+    "program {song} {rng.between(1, game.library.size)} {rng.between(1, 9)}",
+    "assign {name} {other} {part}",
+    "assign {name} {part} in {song}",
+    "stand {name} {other} {["a", "b", "c"][rng.below(3)]}{rng.between(1, 7)}",
+    "swap {name} {other}",
+    "rehearse {song}",
+    "rehearse {song} {part}",
+    "coach {name}",
+    "preview {song}",
+    "song {song}",
+    "singer {name}",
+    "roster",
+    "songs",
+    "concert",
+  ]
+  lines[rng.below(lines.size)]
+}
+
+test "a game of random lines reaches its end, and its orders alone replay it" (seed: u64) {
+  set_time_limit(120s)
+  var game = Game.new(seed), replay = Game.new(seed), rng = random.new(seed)
+  while not game.is_over() {
+    line = any_line(game, edit rng)
+    before = game
+    reply = say(edit game, line)
+    expect not reply.is_empty()
+    if game != before { expect say(edit replay, line) == reply }
+    expect Set.of(game.choir.members.map(member => member.place)).size == game.choir.members.size
+  }
+
+  expect replay == game
 }
