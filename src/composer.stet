@@ -1,6 +1,5 @@
 // Writes songs. Each line follows a contour through its part's compass, and is bent to fit the key
 // and the chords.
-import arrays
 import random { Rng }
 import ./music { Part, Pitch, Range }
 import ./songs { Grade, Hazard, Line, Mood, Passage, Song, SongId, notes_per_line }
@@ -82,10 +81,10 @@ pub fn compose(id: SongId, title: Str, mood: Mood, grade: Grade, edit rng: Rng) 
   key = Key { tonic: rng.below(12), scale: if mood is :solemn { minor } else { major } }
   compasses = Part.all.map(part => part.compass.shifted(rng.between(-2, 2)))
   hazards = Part.all.map(_ => place_hazards(grade, edit rng))
-  passages = arrays.map([0, 1, 2, 3], at => {
+  passages = List.filled_by(passage_names.size, at => {
     chords = if at == 3 { closing_progression } else { progressions[rng.below(progressions.size)] }
-    lines = arrays.map(
-      [0, 1, 2, 3],
+    lines = List.filled_by(
+      Part.all.size,
       part => compose_line(key, chords, compasses[part], hazards[part][at], edit rng),
     )
     Passage { name: passage_names[at], lines }

@@ -1,5 +1,4 @@
 // The local paper's account of a concert, passage by passage.
-import arrays
 import ./calendar { occasion, term_name }
 import ./choir { Member }
 import ./concerts { Concert, Performance, SungPassage }
@@ -102,7 +101,7 @@ fn Scene.skipped_a_note(self, at: Size) -> Bool {
 
 fn Scene.moved_a_note(self, at: Size) -> Bool {
   part = @sung[at].part else return false
-  @sung[at].notes != arrays.map(@passage.line(part).notes, note => some(note))
+  @sung[at].notes[..] != @passage.line(part).notes.map(note => some(note))
 }
 
 fn Scene.range_sentences(self) -> List<Text> {

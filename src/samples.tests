@@ -1,5 +1,4 @@
 // Singers and songs for the tests of several modules.
-import arrays
 import ./choir { Choir }
 import ./music { Part }
 import ./risers { parse_place }
@@ -32,7 +31,7 @@ pub fn sample_choir(singers: [(Str, Part, Percent, Str)]) -> Choir {
 // A song of grade 1, in which each part repeats one note: G5, A4, E4 or C3. With no practice, it
 // takes a strength of 50 to hold a line.
 pub fn sample_song() -> Song {
-  lines = arrays.map([79, 69, 64, 48], pitch => Line { notes: [pitch; 8] })
-  passages = arrays.map(["opening", "verse", "bridge", "finale"], name => Passage { name, lines })
+  lines = [79, 69, 64, 48].map(pitch => Line { notes: [pitch; 8] })
+  passages = ["opening", "verse", "bridge", "finale"].map(name => Passage { name, lines })
   Song { id: SongId(1), title: "Drone", mood: :solemn, grade: 1, passages }
 }

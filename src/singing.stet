@@ -1,5 +1,4 @@
 // What each singer does in one passage: hold their line, copy a neighbor, or get lost.
-import arrays
 import ./choir { Member }
 import ./music { Part, Pitch }
 import ./practice { Practice }
@@ -33,7 +32,9 @@ pub fn Sung.showing(self, own_part: Part) -> Showing {
 
 fn voice_line(member: Member, line: Line) -> [Pitch?; notes_per_line] {
   range = member.singer.range()
-  arrays.map(line.notes, written => range.voice(written))
+  var notes: [Pitch?; notes_per_line] = [none; notes_per_line]
+  for beat, written in line.notes { notes[beat] = range.voice(written) }
+  notes
 }
 
 // How far a singer is above what their own line asks of them, before nerves. They need 0 to hold

@@ -19,8 +19,10 @@ pub table Hazard | description: Str  | difficulty: Int {
 pub const notes_per_line = 8
 
 pub data Line { notes: [Pitch; notes_per_line], hazard: Hazard? = none }
-pub data Passage { name: Text, lines: [Line; 4] }
-pub data Song { id: SongId, title: Text, mood: Mood, grade: Grade, passages: [Passage; 4] }
+pub data Passage { name: Text, lines: List<Line> } where lines.size == 4  // One for each part.
+
+pub data Song { id: SongId, title: Text, mood: Mood, grade: Grade, passages: List<Passage> }
+  where passages.size == 4
 
 pub fn Passage.line(self, part: Part) -> Line { @lines[Int(part)] }
 
