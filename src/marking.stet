@@ -18,6 +18,7 @@ const clash_cost = 30       // A wrong line is worse than silence.
 
 // A line is full when the voices on it add up to this, which takes one strong singer or two others.
 const full_line = 100
+pub const thin_line = 60
 const base_volume = 25
 
 // A note that's an octave out counts for half.

@@ -2,17 +2,20 @@
 import unicode
 import ./concerts { Performance, SungPassage, appeal, perform }
 import ./game { Game, nerves }
+import ./marking { fullness, thin_line }
+import ./music { Part }
 import ./review { score_line }
 import ./singing { margin }
 import ./songs { Song, SongId }
 
-const legend = "ok? = nerves could tip them   <Ada = copies Ada   ALTO = pulled onto that line"
+const legend = "ok? = nerves could tip them   <Ada = copies Ada   ALTO = pulled onto that line\n"
+  + "~ = some of the notes are out of their range"
 
 pub fn forecast(game: Game, song: Song) -> Performance {
   perform(game.choir.members, game.practice, song, appeal(song, game.term, game.past), () => 0)
 }
 
-fn cell(game: Game, song: Song, heard: SungPassage, at: Size) -> Text {
+fn outcome_label(game: Game, song: Song, heard: SungPassage, at: Size) -> Text {
   member = game.choir.members[at]
   match heard.sung[at].outcome {
     :holds => if margin(member, game.practice, song, heard.passage) < nerves { "ok?" } else { "ok" }
@@ -26,7 +29,19 @@ fn cell(game: Game, song: Song, heard: SungPassage, at: Size) -> Text {
   }
 }
 
-// Singers who are safe in every passage are left out.
+fn cell(game: Game, song: Song, heard: SungPassage, at: Size) -> Text {
+  is_strained = heard.sung[at].part is some(part)
+    and not heard.passage.line(part).notes
+      .all(note => game.choir.members[at].singer.range().has(note))
+  outcome_label(game, song, heard, at) + if is_strained { "~" } else { "" }
+}
+
+fn line_cell(game: Game, heard: SungPassage, part: Part) -> Text {
+  heard_well = fullness(game.choir.members, heard.sung, heard.passage, part)
+  if heard_well == 0 { "MISSING" } else if heard_well < thin_line { "thin" } else { "ok" }
+}
+
+// Singers and lines that are safe in every passage are left out.
 fn song_preview(game: Game, song: Song) -> Text {
   performance = forecast(game, song)
   var rows: List<List<Text>> = [
@@ -40,6 +55,11 @@ fn song_preview(game: Game, song: Song) -> Text {
   }
 
   rows[1..].sort_by(row => row[0][..])
+  for part in Part.all {
+    cells = performance.passages.map(heard => line_cell(game, heard, part))
+    if cells.any(each => each != "ok") { rows.push(["  {part.name} line"] + cells) }
+  }
+
   "{score_line(performance)}\n{unicode.format_table(rows, [])}"
 }
 

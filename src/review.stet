@@ -2,14 +2,12 @@
 import ./calendar { occasion, term_name }
 import ./choir { Member }
 import ./concerts { Concert, Performance, SungPassage }
-import ./marking { fullness }
+import ./marking { fullness, thin_line }
 import ./music { Part }
 import ./prose { capitalized, listed, paragraph }
 import ./singers { Percent }
 import ./singing { Showing, Sung }
 import ./songs { Passage, SongId }
-
-const thin_line = 60
 
 table impressions(mark: Percent) -> [Text; 4] {
   90..=100 => ["Glorious.", "The hall held its breath.", "It rang like a bell.", "Spine-tingling."]
