@@ -18,10 +18,11 @@ fn voice_news(singer: Singer) -> Text {
   "{singer.name}'s voice {change}, and now spans {singer.range().text()}."
 }
 
-// Parts are the player's to change, so the news only points out a poor fit.
+// Parts are the player's to change, so the news only points out a poor fit. A wobble will be
+// over in a term, so it isn't worth losing practice for.
 fn part_advice(game: Game, singer: Singer) -> Text {
   member = game.choir.members[game.choir.find(singer.name) else panic("the singer has stayed")]
-  if member.section == singer.natural_part() { return "" }
+  if member.section == singer.natural_part() or singer.stage() is :wobbling { return "" }
   " {singer.name} is still with the {member.section.section}, but {singer.natural_part().name} would fit better."
 }
 
@@ -43,10 +44,18 @@ fn news_text(game: Game, item: News) -> Text {
   }
 }
 
+table news_order(item: News) -> Int {
+  :graduated(_) or :gave_up(_)        => 0
+  :voice_changed(_)                   => 1
+  :became_star(_) or :losing_heart(_) => 2
+  :last_year(_)                       => 3
+  :joined(_)                          => 4
+}
+
 // `game` is at the start of the new term.
 pub fn bulletin(game: Game, news: [News]) -> Text {
   song = game.library.last() else panic("the library is never empty")
-  items = news.map(item => news_text(game, item))
+  items = news.sorted_by(item => news_order(item)).map(item => news_text(game, item))
     + ["New in the library: {song.title} ({Int(song.id)}), {song.mood.name}, grade {song.grade}."]
   "OVER THE HOLIDAYS\n" + items.map(item => "- " + paragraph(item, 2).trim_start()).join("\n")
 }

@@ -1,10 +1,10 @@
 // What happens to the choir between one concert and the next term.
 import random { Rng }
-import ./calendar { season }
+import ./calendar { Term, season, year }
 import ./choir { Choir }
 import ./concerts { Concert }
 import ./recruits { recruit }
-import ./singers { Percent, Singer, adjusted }
+import ./singers { Percent, Singer, adjusted, terms_per_year }
 import ./singing { Showing }
 
 pub const leaving_age = 18
@@ -21,6 +21,12 @@ pub type News =
   | became_star(Singer)
   | losing_heart(Singer)
   | last_year(Singer)
+
+// The year at whose end a singer will graduate, if they stay.
+pub fn final_year(singer: Singer, term: Term) -> Int {
+  age_after_summer = (singer.age_in_terms + terms_per_year - term % terms_per_year) / terms_per_year
+  year(term) + leaving_age - age_after_summer
+}
 
 // The confidence that a singer would come to, if every passage went this way.
 table feeling(showing: Showing) -> Percent {

@@ -1,6 +1,6 @@
-import ./calendar { Term }
 import ./concerts { perform }
 import ./practice { Practice }
+import ./recruits
 import ./samples { sample_choir, sample_singer, sample_song }
 
 fn sing_and_grow(edit choir: Choir, term: Term, reputation: Percent = 30) -> List<News> {
@@ -19,6 +19,7 @@ test "holding a line builds a singer up, and straying wears them down" {
 test "a star is announced in their last year, and graduates after its summer" {
   var choir = sample_choir([("Ada", :soprano, 90, "A1")])  // She has just turned sixteen.
   for term in 0..6 {
+    expect final_year(choir.members[0].singer, term) == 2
     news = sing_and_grow(edit choir, term)
     expect news.any(item => item is :last_year(singer) and singer.name == "Ada") == (term == 2)
     expect news.any(item => item is :graduated(singer) and singer.name == "Ada") == (term == 5)
@@ -47,4 +48,19 @@ test "a good name brings more children in the autumn" {
   var choir = sample_choir([("Ada", :soprano, 90, "A1")])
   _ = sing_and_grow(edit choir, term, reputation)
   expect choir.members.size == size and Set.of(choir.names()).size == size
+}
+
+test "singers graduate in the year that the roster gave" (seed: u64) {
+  var rng = random.new(seed)
+  var choir = recruits.founding_choir(edit rng)
+  for term in 0..9 {
+    promised = choir.members.filter(
+      member => term % 3 == 2 and final_year(member.singer, term) == year(term)
+    )
+    graduates = sing_and_grow(edit choir, term).filter_map(item => {
+      if item is :graduated(singer) { copy singer.name } else { none }
+    })
+
+    expect graduates.sorted() == promised.map(member => copy member.singer.name).sorted()
+  }
 }

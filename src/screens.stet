@@ -4,6 +4,7 @@ import ./calendar { occasion, term_count, term_name }
 import ./choir { Member }
 import ./concerts { appeal, last_sung }
 import ./game { Game }
+import ./growth { final_year }
 import ./music { Part, pitch_name }
 import ./prose { capitalized, listed, paragraph }
 import ./risers { Place, places_per_row, row_count, row_letters }
@@ -52,13 +53,14 @@ fn parts_label(member: Member) -> Text {
 
 pub fn roster(game: Game) -> Text {
   var rows: List<List<Text>> = [
-    ["Name", "Age", "Voice", "Range", "Ear", "Conf", "Strength", "Place", "Sings"],
+    ["Name", "Age", "Leaves", "Voice", "Range", "Ear", "Conf", "Strength", "Place", "Sings"],
   ]
   for member in game.choir.members.sorted_by(each => (Int(each.section), -each.singer.strength())) {
     singer = member.singer
     rows.push([
       starred_name(singer),
       "{singer.age()}",
+      "year {final_year(singer, game.term)}",
       voice_label(singer),
       singer.range().text(),
       "{singer.ear}",
@@ -69,7 +71,7 @@ pub fn roster(game: Game) -> Text {
     ])
   }
 
-  columns(rows, [:left, :right, :left, :left, :right, :right, :right])
+  columns(rows, [:left, :right, :left, :left, :left, :right, :right, :right])
 }
 
 // The rows as the director sees them, with the back row at the top.
