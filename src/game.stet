@@ -49,6 +49,10 @@ pub type Game {
   // Each earlier term had exactly one concert, and so has the last once the game is over.
   claim @past.size == @term or (@past.size == 30 and @term == 29)
   claim every at, concert in @past { concert.term == at }
+  // A child who has yet to join has nobody's practice waiting for them.
+  claim every singer: SingerId, song: SongId, part: Part {
+    Int(singer) < @choir.admitted or @practice.of(singer, song, part) == 0
+  }
 
 // Each use of chance has its own numbers in each term, so no order can reroll another's luck.
 type Chance = children | music | nerves

@@ -178,6 +178,12 @@ test "a game of random lines reaches its end, and its orders alone replay it" (s
     before = game
     reply = say(edit game, line)
     expect not reply.is_empty()
+    for member in game.choir.members {
+      if before.choir.find(member.singer.name) is none {
+        expect game.library.all(song => game.practice.known_by(member, song.id) == 0)
+      }
+    }
+
     if game != before { expect say(edit replay, line) == reply }
     expect Set.of(game.choir.members.map(member => member.place)).size == game.choir.members.size
   }
