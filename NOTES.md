@@ -16,3 +16,23 @@
 5. I get a term's few rehearsal hours and no more, and an order that's refused costs me nothing.
 6. A review describes every passage, and says what really happened in it.
 7. The game lasts ten years, with one concert every term, however badly it goes.
+
+## Other rules
+The `rules` command gives the player the main numbers.
+- Everyone in the choir sings in every song. The rows have 21 places, for 12 to 19 singers.
+- Only a singer who's holding their own line can be copied, so a wrong line never travels in a chain.
+  If two are equally loud, the one on the listener's part wins.
+- A note that's out of range is sung an octave away for half credit, or else left out. A singer who
+  would be silent for most of a line can't hold it.
+- Each part of a song has one difficult passage, or two from grade 4.
+- A part that's assigned for one song stays until that singer is given a part for every song.
+- Moving to a place that's taken swaps the two singers.
+- Any song in the library can be rehearsed, in the program or not. Unused hours are lost, and an
+  hour that would teach nothing is refused. Singing a concert adds no practice.
+- The program is cleared after each concert. Parts and places stay.
+- The library starts with nine songs, and gains one each term in the mood of that term's occasion.
+- A boy's voice breaks over three terms, and a girl's wobbles for one.
+- Newcomers are 9 to 13, and get the part that fits them best and a free place. They come each
+  autumn, and in other terms only to bring the choir back up to 12.
+- A star is a singer with a strength of 90 or more.
+- A preview is free and leaves out nerves. No order can reroll the nerves of a concert.
