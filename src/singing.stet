@@ -3,6 +3,7 @@ import ./choir { Member }
 import ./music { Part, Pitch }
 import ./practice { Practice }
 import ./risers { carry, is_within_earshot }
+import ./singers { Singer }
 import ./songs { Line, Passage, Song, SongId, notes_per_line }
 
 const changing_voice_penalty = 8
@@ -129,6 +130,36 @@ pub spec fn is_pulled_only_within_earshot(members: [Member], song: SongId, sung:
   }
 }
 
+// Whether a singer is up to their own line. `known` is the only practice that this is told of.
+pub spec fn is_up_to(singer: Singer, known: Int, nerves: Int, song: Song, line: Line) -> Bool {
+  range = singer.range()
+  strain = line.notes.sum(written => match range.voice(written) {
+    none => 6
+    some(sung) => if sung == written { 0 } else { 2 }
+  })
+
+  readiness = singer.strength() * 3 / 4 + known / 2 + nerves
+  readiness - strain - (if singer.is_changing() { 8 } else { 0 }) >= song.difficulty(line)
+    and line.notes.count(written => range.voice(written) is not none) >= 4
+}
+
+// Who holds a line is settled by their own practice of that part of that song, and by no other.
+pub spec fn holds_by_own_practice(
+  members: [Member],
+  practice: Practice,
+  song: Song,
+  passage: Passage,
+  nerves: [Int],
+  sung: [Sung],
+) -> Bool {
+  sung.size == members.size and nerves.size == members.size and every at, member in members {
+    part = member.part(song.id)
+    known = practice.of(member.id, song.id, part)
+    (sung[at].outcome is :holds)
+      == is_up_to(member.singer, known, nerves[at], song, passage.line(part))
+  }
+}
+
 // Returns what each member sang, in the same order. `nerves` is each one's luck in this passage.
 pub fn sing_passage(
   members: [Member],
@@ -141,6 +172,7 @@ pub fn sing_passage(
   claim result.size == members.size
   claim stays_in_range(members, result)
   claim is_pulled_only_within_earshot(members, song.id, result)
+  claim holds_by_own_practice(members, practice, song, passage, nerves, result)
 
   // Every note comes from the line that the singer is said to be on, and none in range is left out.
   claim every at, member in members {

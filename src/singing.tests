@@ -64,6 +64,14 @@ test "practice holds a singer to their line, but only on the part that they prac
   expect sing(choir, practice)[0].outcome == :lost
 }
 
+test "practice of the usual part is no help to a singer who has another for one song" {
+  var choir = sample_choir([("Ada", :soprano, 49, "A1")]), practice = Practice.new()
+  for _ in 0..3 { practice.rehearse(choir.members, sample_song().id, :soprano) }
+  choir.assign(0, :alto, sample_song().id)
+  expect sing(choir, practice)[0].outcome == :lost
+  expect sing(choir, practice, nerves: 1)[0].outcome == :holds
+}
+
 test "nerves decide for a singer who's on the edge" {
   choir = sample_choir([("Ada", :soprano, 50, "A1")])
   expect sing(choir, nerves: 0)[0].outcome == :holds and sing(choir, nerves: -1)[0].outcome == :lost
