@@ -35,6 +35,8 @@ pub fn Range.overlap(self, other: Range) -> Int {
 pub fn Range.voice(self, written: Pitch) -> Pitch? {
   claim if result is some(sung) { @low <= sung <= @high and (sung - written) % 12 == 0 }
   claim if @low <= written <= @high { result == written }
+  claim (result is none)
+    == not any pitch in [written - 12, written, written + 12] { @low <= pitch <= @high }
 
   if @has(written) { return written }
   if @has(written + octave) { return written + octave }

@@ -88,8 +88,23 @@ fn loudest_neighbor(members: [Member], is_sure: [Bool], song: Song, listener: Me
     }
   }
 
+  claim if result is some(leader) {
+    every at in 0..members.size {
+      not (is_sure[at] and drowns_out(members[at], members[leader], listener, song.id))
+    }
+  }
+
   var loudest: Size? = none, best = (0, false)
   for at, member in members {
+    invariant if loudest is some(leader) {
+      leader < at
+        and best.0 == loudness(members[leader], listener)
+        and best.1 == (members[leader].part(song.id) == listener.part(song.id))
+        and every other in 0..at {
+          not (is_sure[other] and drowns_out(members[other], members[leader], listener, song.id))
+        }
+    }
+
     heard = carry(member.place, listener.place)
     if not is_sure[at] or heard == 0 { continue }
     pull = (heard * member.singer.strength(), member.part(song.id) == listener.part(song.id))
@@ -160,6 +175,60 @@ pub spec fn holds_by_own_practice(
   }
 }
 
+// Nobody is lost while a neighbor is holding a line, and everyone else is on the line of whoever is
+// leading them: their own if they're holding it, or else that of a neighbor who's holding theirs.
+pub spec fn follows_a_holder(members: [Member], song: SongId, sung: [Sung]) -> Bool {
+  sung.size == members.size and every at, member in members {
+    match sung[at].outcome {
+      :holds => sung[at].part == member.part(song)
+      :follows(leader) => leader < members.size
+        and sung[leader].outcome is :holds
+        and is_within_earshot(members[leader].place, member.place)
+        and sung[at].part == members[leader].part(song)
+      :lost => sung[at].part is none and every other, neighbor in members {
+        not (sung[other].outcome is :holds and is_within_earshot(neighbor.place, member.place))
+      }
+    }
+  }
+}
+
+spec fn loudness(source: Member, listener: Member) -> Int {
+  carry(source.place, listener.place) * source.singer.strength()
+}
+
+// The listener would copy `other` rather than `leader`.
+spec fn drowns_out(other: Member, leader: Member, listener: Member, song: SongId) -> Bool {
+  is_within_earshot(other.place, listener.place)
+    and (loudness(other, listener) > loudness(leader, listener)
+      or (loudness(other, listener) == loudness(leader, listener)
+        and other.part(song) == listener.part(song)
+        and leader.part(song) != listener.part(song)))
+}
+
+// A follower copies the loudest of those who are holding a line, and in a tie, one on their own
+// part.
+pub spec fn follows_the_loudest(members: [Member], song: SongId, sung: [Sung]) -> Bool {
+  sung.size == members.size and every at, member in members {
+    if sung[at].outcome is :follows(leader) {
+      leader < members.size and every other, neighbor in members {
+        not (sung[other].outcome is :holds and drowns_out(neighbor, members[leader], member, song))
+      }
+    }
+  }
+}
+
+// Every note comes from the line that the singer is said to be on, and none in range is left out.
+pub spec fn sings_the_written_notes(members: [Member], passage: Passage, sung: [Sung]) -> Bool {
+  sung.size == members.size and every at, member in members {
+    every beat in 0..notes_per_line {
+      sung[at].notes[beat] == match sung[at].part {
+        some(part) => member.singer.range().voice(passage.line(part).notes[beat])
+        none => none
+      }
+    }
+  }
+}
+
 // Returns what each member sang, in the same order. `nerves` is each one's luck in this passage.
 pub fn sing_passage(
   members: [Member],
@@ -173,25 +242,9 @@ pub fn sing_passage(
   claim stays_in_range(members, result)
   claim is_pulled_only_within_earshot(members, song.id, result)
   claim holds_by_own_practice(members, practice, song, passage, nerves, result)
-
-  // Every note comes from the line that the singer is said to be on, and none in range is left out.
-  claim every at, member in members {
-    every beat in 0..notes_per_line {
-      result[at].notes[beat] == match result[at].part {
-        some(part) => member.singer.range().voice(passage.line(part).notes[beat])
-        none => none
-      }
-    }
-  }
-
-  // Nobody is lost while a neighbor is holding a line.
-  claim every at, member in members {
-    every other, neighbor in members {
-      if result[other].outcome is :holds and is_within_earshot(neighbor.place, member.place) {
-        result[at].part is not none
-      }
-    }
-  }
+  claim follows_a_holder(members, song.id, result)
+  claim follows_the_loudest(members, song.id, result)
+  claim sings_the_written_notes(members, passage, result)
 
   is_sure = List.filled_by(members.size, at => {
     member = members[at]
