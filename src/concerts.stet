@@ -4,7 +4,10 @@ import ./choir { Member }
 import ./marking { mark_passage }
 import ./practice { Practice }
 import ./singers { Percent }
-import ./singing { Sung, is_pulled_only_within_earshot, sing_passage, stays_in_range }
+import ./singing {
+  Sung, follows_a_holder, follows_the_loudest, holds_by_own_practice, is_pulled_only_within_earshot,
+  sing_passage, sings_the_written_notes, stays_in_range,
+}
 import ./songs { Passage, Song, SongId }
 
 pub const shortest_program = 2
@@ -47,28 +50,45 @@ pub fn Concert.score(self) -> Percent {
   if @performances.size < longest_program { average * short_program_percent / 100 } else { average }
 }
 
-// Every passage of the song was sung, within the rules of range and earshot.
-pub spec fn keeps_the_rules(members: [Member], performance: Performance) -> Bool {
+// Each singer's luck in one song, by passage and then by position in the choir.
+pub type Nerves = [List<Int>; 4]
+
+pub fn no_nerves(singers: Size) -> Nerves { [List.filled(singers, 0); 4] }
+
+// Every passage of the song was sung by the rules, with this practice and these nerves, and was
+// marked on how it was sung.
+pub spec fn keeps_the_rules(
+  members: [Member],
+  practice: Practice,
+  nerves: Nerves,
+  performance: Performance,
+) -> Bool {
+  song = performance.song
   performance.passages.size == 4 and every at, heard in performance.passages {
-    heard.passage == performance.song.passages[at]
+    heard.passage == song.passages[at]
       and stays_in_range(members, heard.sung)
-      and is_pulled_only_within_earshot(members, performance.song.id, heard.sung)
+      and is_pulled_only_within_earshot(members, song.id, heard.sung)
+      and holds_by_own_practice(members, practice, song, heard.passage, nerves[at], heard.sung)
+      and follows_a_holder(members, song.id, heard.sung)
+      and follows_the_loudest(members, song.id, heard.sung)
+      and sings_the_written_notes(members, heard.passage, heard.sung)
+      and heard.mark == mark_passage(members, heard.sung, song.id, heard.passage)
   }
 }
 
-// `nerves` is asked once for each singer in each passage.
 pub fn perform(
   members: [Member],
   practice: Practice,
   song: Song,
   best_score: Percent,
-  nerves: fn() -> Int,
+  nerves: Nerves,
 ) -> Performance {
-  claim result.song == song and keeps_the_rules(members, result)
+  claim result.song == song and result.appeal == best_score
+  claim keeps_the_rules(members, practice, nerves, result)
 
   var passages = List<SungPassage>()
-  for passage in song.passages {
-    sung = sing_passage(members, practice, song, passage, members.map(_ => nerves()))
+  for at, passage in song.passages {
+    sung = sing_passage(members, practice, song, passage, nerves[at])
     passages.push(SungPassage {
       passage,
       sung,

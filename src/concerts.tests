@@ -22,7 +22,7 @@ test "a short program scores less" {
     ("Cal", :tenor, 80, "A5"),
     ("Dan", :bass, 80, "A7"),
   ]).members
-  flawless = perform(members, Practice.new(), sample_song(), 50, () => 0)
+  flawless = perform(members, Practice.new(), sample_song(), 50, no_nerves(4))
   expect flawless.passages.map(each => each.mark) == [100, 100, 100, 100]
   expect Concert { term: 0, members, performances: [flawless, flawless, flawless] }.score() == 50
   expect Concert { term: 0, members, performances: [flawless, flawless] }.score() == 44

@@ -4,7 +4,8 @@ import ./calendar { Term, occasion, term_count, year }
 import ./choir { Choir, SingerId }
 import ./composer { compose, new_title }
 import ./concerts {
-  Concert, PastConcert, appeal, keeps_the_rules, longest_program, perform, shortest_program,
+  Concert, Nerves, PastConcert, appeal, keeps_the_rules, longest_program, no_nerves, perform,
+  shortest_program,
 }
 import ./growth { News, pass_term }
 import ./music { Part }
@@ -59,6 +60,19 @@ type Chance = children | music | nerves
 
 fn dice(seed: u64, term: Term, chance: Chance) -> Rng {
   random.stream(seed, term * Chance.all.size + Int(chance))
+}
+
+// The nerves of a term's first, second and third song. No order changes what they're drawn from.
+fn concert_nerves(seed: u64, term: Term, singers: Size) -> List<Nerves> {
+  var luck = dice(seed, term, :nerves)
+  var songs = List.filled(longest_program, no_nerves(singers))
+  for edit song in songs {
+    for edit passage in song {
+      for edit singer in passage { singer = luck.between(-nerves, nerves) }
+    }
+  }
+
+  songs
 }
 
 pub fn Game.new(seed: u64) -> Game {
@@ -177,24 +191,19 @@ pub fn Game.hold_concert(edit self) -> Evening {
   claim if succeeds {
     identical(result.concert.members, old @choir.members)
       and result.concert.performances.size == old @program.size
-      and every performance in result.concert.performances {
-        keeps_the_rules(result.concert.members, performance)
+      and every at, performance in result.concert.performances {
+        luck = concert_nerves(@seed, old @term, old @choir.members.size)[at]
+        keeps_the_rules(result.concert.members, @practice, luck, performance)
       }
   }
 
   if @is_over() { fail Refusal.game_over }
   if @program.is_empty() { fail Refusal.no_program }
 
-  var luck = dice(@seed, @term, :nerves)
-  performances = @program.map(id => {
-    song = @song(id)
-    perform(
-      @choir.members,
-      @practice,
-      song,
-      appeal(song, @term, @past),
-      () => luck.between(-nerves, nerves),
-    )
+  luck = concert_nerves(@seed, @term, @choir.members.size)
+  performances = List.filled_by(@program.size, at => {
+    song = @song(@program[at])
+    perform(@choir.members, @practice, song, appeal(song, @term, @past), luck[at])
   })
 
   concert = Concert { term: @term, members: @choir.members, performances }

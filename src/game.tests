@@ -8,3 +8,11 @@ test "songs are numbered from 1, and the first library has every mood" {
   for number in 1..=9 { expect game.song(SongId(number)).id == SongId(number) }
   expect Mood.all.all(mood => game.library.any(song => song.mood == mood))
 }
+
+test "nerves run from -8 to 8, and are new in each passage, song and term" (seed: u64) {
+  passages =
+    [0, 1, 29].flat_map(term => concert_nerves(seed, term, 19)).flat_map(song => copy song[..])
+  expect passages.size == 36 and Set.of(passages).size == 36
+  drawn = passages.flat_map(passage => copy passage)
+  expect drawn.min() == -8 and drawn.max() == 8
+}

@@ -1,10 +1,11 @@
-import ./concerts { perform }
+import ./concerts { no_nerves, perform }
 import ./practice { Practice }
 import ./recruits
 import ./samples { sample_choir, sample_singer, sample_song }
 
 fn sing_and_grow(edit choir: Choir, term: Term, reputation: Percent = 30) -> List<News> {
-  performance = perform(choir.members, Practice.new(), sample_song(), 50, () => 0)
+  performance =
+    perform(choir.members, Practice.new(), sample_song(), 50, no_nerves(choir.members.size))
   concert = Concert { term, members: choir.members, performances: [performance] }
   var rng = random.new(term)
   pass_term(edit choir, concert, reputation, [], edit rng)

@@ -1,6 +1,6 @@
 // The director's guess at how a song would go tonight, if nobody had nerves.
 import unicode
-import ./concerts { Performance, SungPassage, appeal, perform }
+import ./concerts { Performance, SungPassage, appeal, no_nerves, perform }
 import ./game { Game, nerves }
 import ./marking { fullness, thin_line }
 import ./music { Part }
@@ -12,7 +12,8 @@ const legend = "ok? = nerves could tip them   <Ada = copies Ada   ALTO = pulled 
   + "~ = some of the notes are out of their range"
 
 pub fn forecast(game: Game, song: Song) -> Performance {
-  perform(game.choir.members, game.practice, song, appeal(song, game.term, game.past), () => 0)
+  calm = no_nerves(game.choir.members.size)
+  perform(game.choir.members, game.practice, song, appeal(song, game.term, game.past), calm)
 }
 
 fn outcome_label(game: Game, song: Song, heard: SungPassage, at: Size) -> Text {

@@ -1,13 +1,13 @@
 import random
 import ./choir { Choir }
-import ./concerts { perform }
+import ./concerts { no_nerves, perform }
 import ./game { Game }
 import ./practice { Practice }
 import ./samples { sample_choir, sample_song }
 import ./songs { Song }
 
 fn opening(choir: Choir, song: Song = sample_song()) -> Text {
-  performance = perform(choir.members, Practice.new(), song, 50, () => 0)
+  performance = perform(choir.members, Practice.new(), song, 50, no_nerves(choir.members.size))
   describe_passage(choir.members, song.id, performance.passages[0], 0)
 }
 
@@ -53,8 +53,12 @@ test "a review has every passage, and names just the singers who strayed" (seed:
   game = Game.new(seed)
   members = game.choir.members
   var rng = random.new(seed)
-  performances =
-    game.library[3..6].map(song => perform(members, game.practice, song, 50, () => rng.below(30)))
+  performances = game.library[3..6].map(song => {
+    var luck = no_nerves(members.size)
+    for edit passage in luck { passage = members.map(_ => rng.below(30)) }
+    perform(members, game.practice, song, 50, luck)
+  })
+
   text = review(Concert { term: 0, members, performances })
   for name in ["Opening", "Verse", "Bridge", "Finale"] { expect text.count("\n  {name} (") == 3 }
   for performance in performances {
