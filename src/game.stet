@@ -50,10 +50,20 @@ pub type Game {
   // Each earlier term had exactly one concert, and so has the last once the game is over.
   claim @past.size == @term or (@past.size == 30 and @term == 29)
   claim every at, concert in @past { concert.term == at }
+  // A song is found by its number, which no other song has.
+  claim every at, song in @library { Int(song.id) == at + 1 }
+  // The program is two or three different songs, once it's been picked.
+  claim @program.is_empty() or is_a_program(@program)
   // A child who has yet to join has nobody's practice waiting for them.
   claim every singer: SingerId, song: SongId, part: Part {
     Int(singer) < @choir.admitted or @practice.of(singer, song, part) == 0
   }
+
+spec fn is_a_program(songs: [SongId]) -> Bool {
+  2 <= songs.size <= 3 and every a in 0..songs.size {
+    every b in 0..a { songs[a] != songs[b] }
+  }
+}
 
 // Each use of chance has its own numbers in each term, so no order can reroll another's luck.
 type Chance = children | music | nerves
@@ -164,7 +174,11 @@ pub fn Game.obey(edit self, order: Order) {
     @hours_left == old @hours_left
   }
 
-  claim @term == old @term
+  // The program is the last one that the player picked, and no order touches the library or the
+  // past.
+  claim @program == if succeeds and order is :program(songs) { songs } else { old @program }
+  claim @library == old @library and @past == old @past and @reputation == old @reputation
+  claim @term == old @term and @seed == old @seed
 
   if @refusal(order) is some(reason) { fail reason }
   if order.takes_an_hour() { @hours_left -= 1 }
@@ -197,6 +211,34 @@ pub fn Game.hold_concert(edit self) -> Evening {
       }
   }
 
+  // It sings the program, in order, and each song is as it's written in the library.
+  claim if succeeds {
+    every at, performance in result.concert.performances {
+      performance.song.id == (old @program)[at]
+        and (old @library).has(performance.song)
+        and performance.appeal == appeal(performance.song, old @term, old @past)
+    }
+  }
+
+  // The town remembers it as it was, and forgets no earlier one.
+  claim if succeeds {
+    result.concert.term == old @term
+      and @past
+        == old @past
+          + [PastConcert { term: old @term, songs: old @program, score: result.concert.score() }]
+  }
+
+  // The next term has six hours and one more song.
+  claim if succeeds and old @term < 29 {
+    @term == old @term + 1
+      and @hours_left == 6
+      and @library.size == old @library.size + 1
+      and (old @library).is_prefix_of(@library)
+  }
+
+  claim if succeeds { @program.is_empty() }
+  claim @seed == old @seed
+
   if @is_over() { fail Refusal.game_over }
   if @program.is_empty() { fail Refusal.no_program }
 
@@ -210,6 +252,7 @@ pub fn Game.hold_concert(edit self) -> Evening {
 
   @reputation = (3 * @reputation + concert.score() + 2) / 4
   @past.push(PastConcert { term: @term, songs: @program, score: concert.score() })
+  @program = []
   if @term == term_count - 1 { return Evening { concert, news: [] } }
 
   @term += 1
@@ -218,9 +261,11 @@ pub fn Game.hold_concert(edit self) -> Evening {
 }
 
 fn Game.begin_term(edit self, last_concert: Concert) -> List<News> {
+  claim @hours_left == 6
+  claim @library.size == old @library.size + 1 and (old @library).is_prefix_of(@library)
+
   var children = dice(@seed, @term, :children), music = dice(@seed, @term, :music)
   @hours_left = hours_per_term
-  @program = []
 
   // Each term brings a song for its occasion, and they get harder over the years.
   grade = music.between(2 + year(@term) / 6, min(3 + year(@term) / 3, 5))

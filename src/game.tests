@@ -16,3 +16,17 @@ test "nerves run from -8 to 8, and are new in each passage, song and term" (seed
   drawn = passages.flat_map(passage => copy passage)
   expect drawn.min() == -8 and drawn.max() == 8
 }
+
+test "every concert sings its program, from the newest song to the oldest" {
+  var game = Game.new(1)
+  while not game.is_over() {
+    songs = [
+      game.library.last() else panic("it has songs"),
+      game.library[game.term],
+      game.library[game.term + 1],
+    ]
+    game.obey(:program(songs.map(song => song.id)))
+    expect game.hold_concert().concert.performances.map(performance => performance.song) == songs
+    expect game.program.is_empty()
+  }
+}
