@@ -16,6 +16,19 @@ pub data Member {
 
 pub fn Member.part(self, song: SongId) -> Part { @song_parts.get(song) else @section }
 
+pub spec fn has_same_parts(a: Member, b: Member) -> Bool {
+  a.section == b.section and identical(a.song_parts, b.song_parts)
+}
+
+// `after` has this part in this song, or with none in every song, and otherwise the parts of
+// `before`.
+pub spec fn is_assigned(before: Member, after: Member, part: Part, song: SongId?) -> Bool {
+  after.section == (if song is none { part } else { before.section }) and every any_song: SongId {
+    after.part(any_song)
+      == if song is none or song == any_song { part } else { before.part(any_song) }
+  }
+}
+
 pub type Choir { pub readonly members: List<Member> = [], pub readonly admitted: Size = 0 }
   // Nobody shares a place or an id.
   claim every a in 0..@members.size {
@@ -51,6 +64,13 @@ pub fn Choir.admit(edit self, take singer: Singer) {
   // The newcomer's id is one that was never given out, so no practice is filed under it.
   claim @members.size == old @members.size + 1 and @admitted == old @admitted + 1
   claim Int(@members[@members.size - 1].id) == old @admitted
+  claim @members[@members.size - 1].singer == singer
+  claim every song: SongId {
+    @members[@members.size - 1].part(song) == singer.natural_part()
+  }
+
+  // Nobody else is disturbed.
+  claim every at, before in old @members { identical(@members[at], before) }
 
   section = singer.natural_part()
   place = all_places
@@ -65,6 +85,17 @@ pub fn Choir.admit(edit self, take singer: Singer) {
 pub fn Choir.stand(edit self, at: Size, place: Place) {
   require at < @members.size
   claim @members.size == old @members.size and @members[at].place == place
+  claim every other, before in old @members {
+    moved_to = if other == at {
+      place
+    } else if before.place == place {
+      old @members[at].place
+    } else {
+      before.place
+    }
+
+    identical(@members[other], Member { ..before, place: moved_to })
+  }
 
   if @standing_at(place) is some(other) { @members[other].place = @members[at].place }
   @members[at].place = place
@@ -73,6 +104,18 @@ pub fn Choir.stand(edit self, at: Size, place: Place) {
 // Gives a singer a part in one song, or with none, in every song.
 pub fn Choir.assign(edit self, at: Size, part: Part, song: SongId?) {
   require at < @members.size
+  claim @members.size == old @members.size
+  claim every other, before in old @members {
+    after = @members[other]
+    after.id == before.id
+      and after.singer == before.singer
+      and after.place == before.place
+      and if other == at {
+        is_assigned(before, after, part, song)
+      } else {
+        has_same_parts(before, after)
+      }
+  }
 
   edit member = @members[at]
   if song is some(id) {
@@ -88,12 +131,18 @@ pub fn Choir.update(edit self, at: Size, take singer: Singer) {
   require at < @members.size
   claim @members.size == old @members.size
 
+  // They keep their id, their place and all of their parts, and nobody else changes.
+  claim every other, before in old @members {
+    identical(@members[other], if other == at { Member { ..before, singer } } else { before })
+  }
+
   @members[at].singer = singer
 }
 
 pub fn Choir.release(edit self, at: Size) {
   require at < @members.size
   claim @members.size == old @members.size - 1 and @admitted == old @admitted
+  claim identical(@members, (old @members).without(at))
 
   _ = @members.remove(at)
 }

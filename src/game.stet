@@ -1,7 +1,7 @@
 // The state of a game, and the orders that change it.
 import random { Rng }
 import ./calendar { Term, occasion, term_count, year }
-import ./choir { Choir, SingerId }
+import ./choir { Choir, SingerId, has_same_parts, is_assigned }
 import ./composer { compose, new_title }
 import ./concerts {
   Concert, Nerves, PastConcert, appeal, keeps_the_rules, longest_program, no_nerves, perform,
@@ -152,6 +152,10 @@ fn Game.refusal(self, order: Order) -> Refusal? {
   none
 }
 
+spec fn is_along(first: Place, steps: Int, place: Place) -> Bool {
+  place.row == first.row and place.column == first.column + steps
+}
+
 pub fn Game.obey(edit self, order: Order) {
   // An order that's refused costs nothing.
   claim if fails { identical(self, old self) }
@@ -172,6 +176,37 @@ pub fn Game.obey(edit self, order: Order) {
     old @hours_left >= 1 and @hours_left == old @hours_left - 1
   } else {
     @hours_left == old @hours_left
+  }
+
+  // Nobody joins or leaves, and only a lesson changes a singer.
+  claim @choir.members.size == old @choir.members.size
+  claim every at, before in old @choir.members {
+    is_coached = succeeds and order == :coach(at)
+    @choir.members[at].id == before.id
+      and @choir.members[at].singer
+        == if is_coached { before.singer.coached() } else { before.singer }
+  }
+
+  // Parts change only for those who are assigned one, and only in the songs that it's for.
+  claim every at, before in old @choir.members {
+    if succeeds and order is :assign(singers, part, song) and singers.has(at) {
+      is_assigned(before, @choir.members[at], part, song)
+    } else {
+      has_same_parts(before, @choir.members[at])
+    }
+  }
+
+  // Singers stand where they're told to, and anyone else moves only to make room for them.
+  claim if succeeds and order is :stand(singers, first) {
+    every step, at in singers { is_along(first, step, @choir.members[at].place) }
+  }
+
+  claim every at, before in old @choir.members {
+    @choir.members[at].place == before.place
+      or (order is :stand(singers, first)
+        and (singers.has(at)
+          or (before.place.row == first.row
+            and 0 <= before.place.column - first.column < singers.size)))
   }
 
   // The program is the last one that the player picked, and no order touches the library or the

@@ -190,3 +190,15 @@ test "a game of random lines reaches its end, and its orders alone replay it" (s
 
   expect replay == game
 }
+
+test "a lesson and the holidays leave a singer's place and parts as they were" {
+  var game = Game.new(1)
+  for line in ["assign luca alto", "assign luca tenor in 7", "stand luca c7", "program 1 2"] {
+    _ = say(edit game, line)
+  }
+
+  _ = say(edit game, each("coach luca", "concert"))
+  expect say(edit game, "singer luca")
+    .replace("\n", " ")
+    .contains("Stands at C7, and sings alto, tenor in 7.")
+}
