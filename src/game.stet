@@ -7,7 +7,7 @@ import ./concerts {
   Concert, Nerves, PastConcert, appeal, keeps_the_rules, longest_program, no_nerves, perform,
   shortest_program,
 }
-import ./growth { News, pass_term }
+import ./growth { News, accounts_for_everyone, pass_term, reuses_no_id }
 import ./music { Part }
 import ./practice { Practice, attends }
 import ./recruits { founding_choir }
@@ -50,6 +50,7 @@ pub type Game {
   // Each earlier term had exactly one concert, and so has the last once the game is over.
   claim @past.size == @term or (@past.size == 30 and @term == 29)
   claim every at, concert in @past { concert.term == at }
+  claim 12 <= @choir.members.size <= 19
   // A song is found by its number, which no other song has.
   claim every at, song in @library { Int(song.id) == at + 1 }
   // The program is two or three different songs, once it's been picked.
@@ -271,6 +272,12 @@ pub fn Game.hold_concert(edit self) -> Evening {
       and (old @library).is_prefix_of(@library)
   }
 
+  // Those who stay are a term older, and keep their places and parts. The rest are in the news.
+  claim if succeeds and old @term < 29 {
+    accounts_for_everyone(old @choir.members, @choir.members, result.news, old @term)
+      and reuses_no_id(old @choir.members, old @choir.admitted, @choir.members)
+  }
+
   claim if succeeds { @program.is_empty() }
   claim @seed == old @seed
 
@@ -296,6 +303,9 @@ pub fn Game.hold_concert(edit self) -> Evening {
 }
 
 fn Game.begin_term(edit self, last_concert: Concert) -> List<News> {
+  proved require identical(@choir.members, last_concert.members)
+  claim accounts_for_everyone(last_concert.members, @choir.members, result, last_concert.term)
+  claim reuses_no_id(last_concert.members, old @choir.admitted, @choir.members)
   claim @hours_left == 6
   claim @library.size == old @library.size + 1 and (old @library).is_prefix_of(@library)
 

@@ -1,7 +1,7 @@
 // What happens to the choir between one concert and the next term.
 import random { Rng }
 import ./calendar { Term, season, year }
-import ./choir { Choir }
+import ./choir { Choir, Member, has_same_parts }
 import ./concerts { Concert }
 import ./recruits { recruit }
 import ./singers { Percent, Singer, adjusted, terms_per_year }
@@ -66,6 +66,51 @@ fn wanted_size(is_new_year: Bool, reputation: Percent) -> Size {
   if is_new_year { smallest_choir + 1 + reputation / 15 } else { smallest_choir }
 }
 
+spec fn is_a_term_older(before: Singer, after: Singer) -> Bool {
+  after.age_in_terms == before.age_in_terms + 1
+    and after.name == before.name
+    and after.voice == before.voice
+    and after.talent == before.talent
+}
+
+// It's the same child a term later, with the same place and parts.
+spec fn has_stayed(before: Member, after: Member) -> Bool {
+  after.id == before.id
+    and after.place == before.place
+    and has_same_parts(before, after)
+    and is_a_term_older(before.singer, after.singer)
+}
+
+// The news is that this child has left, and it's for a reason that the rules give.
+spec fn has_left(before: Singer, item: News, term: Term) -> Bool {
+  match item {
+    :graduated(singer) =>
+      is_a_term_older(before, singer) and term % 3 == 2 and singer.age_in_terms >= 18 * 3
+    :gave_up(singer) => is_a_term_older(before, singer) and singer.confidence < 15
+    else => false
+  }
+}
+
+// Everyone who sang in this term has either stayed or left.
+pub spec fn accounts_for_everyone(
+  before: [Member],
+  after: [Member],
+  news: [News],
+  term: Term,
+) -> Bool {
+  every earlier in before {
+    (any member in after { has_stayed(earlier, member) })
+      or (any item in news { has_left(earlier.singer, item, term) })
+  }
+}
+
+// An id that was given out before still belongs to the same child, so their practice is their own.
+pub spec fn reuses_no_id(before: [Member], admitted: Int, after: [Member]) -> Bool {
+  every member in after {
+    Int(member.id) >= admitted or any earlier in before { has_stayed(earlier, member) }
+  }
+}
+
 // `choir` is the one that gave the concert. `former_names` are those of earlier leavers.
 pub fn pass_term(
   edit choir: Choir,
@@ -75,13 +120,28 @@ pub fn pass_term(
   edit rng: Rng,
 ) -> List<News> {
   require choir.members.size == concert.members.size
+  proved require identical(choir.members, concert.members)
+  claim accounts_for_everyone(concert.members, choir.members, result, concert.term)
+  claim reuses_no_id(concert.members, old choir.admitted, choir.members)
 
   // However badly it goes, there's a choir for the next concert.
-  claim choir.members.size >= 12
+  claim 12 <= choir.members.size <= max(19, old choir.members.size)
 
   is_new_year = season(concert.term) is :summer
   var news = List<News>(), avoided_names = copy former_names
   for at in reverse 0..concert.members.size {
+    invariant at <= choir.members.size <= concert.members.size
+      and choir.admitted == old choir.admitted
+    invariant every waiting in 0..at { identical(choir.members[waiting], concert.members[waiting]) }
+    invariant every done in at..choir.members.size {
+      any earlier in concert.members { has_stayed(earlier, choir.members[done]) }
+    }
+
+    invariant every done in at..concert.members.size {
+      (any now in at..choir.members.size { has_stayed(concert.members[done], choir.members[now]) })
+        or (any item in news { has_left(concert.members[done].singer, item, concert.term) })
+    }
+
     before = concert.members[at].singer
     singer = grown(before, showings(concert, at))
     is_graduating = is_new_year and singer.age() >= leaving_age
@@ -100,6 +160,10 @@ pub fn pass_term(
   }
 
   while choir.members.size < wanted_size(is_new_year, reputation) {
+    invariant accounts_for_everyone(concert.members, choir.members, news, concert.term)
+    invariant reuses_no_id(concert.members, old choir.admitted, choir.members)
+    invariant choir.admitted >= old choir.admitted
+
     singer = recruit(choir, reputation, avoided_names, edit rng)
     news.push(:joined(singer))
     choir.admit(singer)

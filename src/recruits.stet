@@ -70,6 +70,8 @@ fn new_singer(age: Int, adult: Part, taken: [Text], edit rng: Rng) -> Singer {
 }
 
 pub fn founding_choir(edit rng: Rng) -> Choir {
+  claim result.members.size == 14
+
   var choir = Choir.new()
   for (age, adult) in founders {
     var singer = new_singer(age, adult, choir.names(), edit rng)
