@@ -9,7 +9,7 @@ import ./concerts {
 }
 import ./growth { News, accounts_for_everyone, pass_term, reuses_no_id }
 import ./music { Part }
-import ./practice { Practice, attends }
+import ./practice { Practice, attends, known_after }
 import ./recruits { founding_choir }
 import ./risers { Place, places_per_row }
 import ./singers { Percent, Singer }
@@ -87,6 +87,11 @@ fn concert_nerves(seed: u64, term: Term, singers: Size) -> List<Nerves> {
 }
 
 pub fn Game.new(seed: u64) -> Game {
+  claim result.seed == seed and result.past.is_empty() and result.hours_left == 6
+  claim every singer: SingerId, song: SongId, part: Part {
+    result.practice.of(singer, song, part) == 0
+  }
+
   var children = dice(seed, 0, :children), music = dice(seed, 0, :music)
   var game = Game { seed, choir: founding_choir(edit children) }
   for (mood, grade) in first_songs { game.add_song(mood, grade, edit music) }
@@ -153,12 +158,31 @@ fn Game.refusal(self, order: Order) -> Refusal? {
   none
 }
 
+// An hour can be spent if there's one left, and somebody would learn from it.
+spec fn Game.allows(self, order: Order) -> Bool {
+  @past.size < 30 and match order {
+    :program(songs) => is_a_program(songs)
+    :assign(_, _, _) => true
+    :stand(singers, first) => first.column + singers.size <= 7 and every a in 0..singers.size {
+      every b in 0..a { singers[a] != singers[b] }
+    }
+    :rehearse(song, section) => @hours_left > 0 and any member in @choir.members {
+      known = @practice.of(member.id, song, member.part(song))
+      known_after(known, member.part(song), section) > known
+    }
+    :coach(at) => @hours_left > 0
+      and at < @choir.members.size
+      and (@choir.members[at].singer.ear < 100 or @choir.members[at].singer.confidence < 100)
+  }
+}
+
 spec fn is_along(first: Place, steps: Int, place: Place) -> Bool {
   place.row == first.row and place.column == first.column + steps
 }
 
 pub fn Game.obey(edit self, order: Order) {
-  // An order that's refused costs nothing.
+  // Every order that the rules allow is obeyed, and one that's refused costs nothing.
+  claim succeeds == (old self).allows(order)
   claim if fails { identical(self, old self) }
 
   // Only a rehearsal touches what anyone has rehearsed, so a change of part never does.
@@ -170,6 +194,15 @@ pub fn Game.obey(edit self, order: Order) {
       or (order is :rehearse(rehearsed, _)
         and rehearsed == song
         and any member in @choir.members { member.id == singer and member.part(song) == part })
+  }
+
+  // It adds one hour's worth to what they knew of that part.
+  claim if succeeds and order is :rehearse(song, section) {
+    every member in @choir.members {
+      part = member.part(song)
+      @practice.of(member.id, song, part)
+        == known_after((old @practice).of(member.id, song, part), part, section)
+    }
   }
 
   // Each rehearsal or lesson takes an hour that was left, and nothing else takes any time.

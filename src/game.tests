@@ -30,3 +30,11 @@ test "every concert sings its program, from the newest song to the oldest" {
     expect game.program.is_empty()
   }
 }
+
+test "a lesson is refused once a singer has nothing left to learn" {
+  var game = Game.new(1)
+  for _ in 0..2 { game.obey(:coach(0)) }
+  before = game
+  expect game.obey(:coach(0)) fails :nothing_to_learn
+  expect game == before
+}

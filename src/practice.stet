@@ -32,8 +32,29 @@ pub fn attends(member: Member, song: SongId, section: Part?) -> Bool {
   section is none or section == member.part(song)
 }
 
+// What a singer knows of their part after an hour, from what they knew of that same part before it.
+pub spec fn known_after(known: Int, part: Part, section: Part?) -> Int {
+  if section is none {
+    min(known + 15, 100)
+  } else if section == part {
+    min(known + 40, 100)
+  } else {
+    known
+  }
+}
+
 // An hour on one song, in which each singer who attends learns the part that they have now.
 pub fn Practice.rehearse(edit self, members: [Member], song: SongId, section: Part?) {
+  proved require every a in 0..members.size {
+    every b in 0..a { members[a].id != members[b].id }
+  }
+
+  // An hour builds only on what each singer knew of the part that they're rehearsing.
+  claim every member in members {
+    part = member.part(song)
+    @of(member.id, song, part) == known_after((old self).of(member.id, song, part), part, section)
+  }
+
   // Nothing is learned but the parts of this song that these singers were singing.
   claim every singer: SingerId, any_song: SongId, part: Part {
     @of(singer, any_song, part) == (old self).of(singer, any_song, part)
@@ -48,7 +69,13 @@ pub fn Practice.rehearse(edit self, members: [Member], song: SongId, section: Pa
   }
 
   gain = if section is none { together_gain } else { sectional_gain }
-  for member in members {
+  for done, member in members {
+    invariant every at, each in members {
+      part = each.part(song)
+      known = (old self).of(each.id, song, part)
+      @of(each.id, song, part) == if at < done { known_after(known, part, section) } else { known }
+    }
+
     if attends(member, song, section) {
       @learned[(member.id, song, member.part(song))] = adjusted(@known_by(member, song), gain)
     }

@@ -44,6 +44,9 @@ fn confirmation(game: Game, order: Order) -> Text {
 }
 
 fn carry_out(edit game: Game, command: Command) -> Text {
+  // Looking is free, and so is being refused.
+  claim if fails or command is not (:order(_) | :concert) { identical(game, old game) }
+
   match command {
     :help => commands.help()
     :rules => guide.rules()
@@ -78,6 +81,15 @@ fn carry_out(edit game: Game, command: Command) -> Text {
 
 // A blank line gets no reply.
 pub fn respond(edit game: Game, line: Str) -> Reply? {
+  // A line holds at most one concert, and nothing but a concert gives any hours back.
+  claim game.past.size == old game.past.size + 1
+    or (game.past == old game.past and 0 <= old game.hours_left - game.hours_left <= 1)
+
+  // The line that ends the tenth year is the last.
+  claim if game.past.size == 30 and old game.past.size < 30 {
+    result is some(reply) and reply.is_last
+  }
+
   command = try (commands.parse(game, line) catch e { return Reply { text: e.message } })
   text = carry_out(edit game, command) catch refusal { copy refusal.message }
   Reply { text, is_last: command is :quit or game.is_over() }
