@@ -25,6 +25,8 @@ The `rules` command gives the player the main numbers.
 - A note that's out of range is sung an octave away for half credit, or else left out. A singer who
   would be silent for most of a line can't hold it.
 - Each part of a song has one difficult passage, or two from grade 4.
+- A review counts a singer as getting through a difficult passage if they stayed on their line and
+  sounded at least half of it. For high or low notes, they also have to reach the furthest as written.
 - A part that's assigned for one song stays until that singer is given a part for every song.
 - Moving to a place that's taken swaps the two singers.
 - Any song in the library can be rehearsed, in the program or not. Unused hours are lost, and an

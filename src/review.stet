@@ -45,18 +45,34 @@ fn Scene.followers(self, leader: Size, showing: Showing) -> List<Text> {
   @names_where(at => @sung[at].outcome == :follows(leader) and @showing(at) == showing)
 }
 
+// Staying on the line isn't enough. They have to sound at least half of it, and if its high or low
+// notes are what's hard, to reach the furthest of those without changing octave.
+fn Scene.got_through(self, at: Size, part: Part) -> Bool {
+  line = @passage.line(part)
+  notes = @sung[at].notes
+  if @sung[at].part != part or 2 * notes.count(note => note is not none) < notes.size {
+    return false
+  }
+
+  match line.hazard {
+    some(:high) => notes.has(line.notes.max())
+    some(:low) => notes.has(line.notes.min())
+    else => true
+  }
+}
+
 // How a section got through its difficult passage, if this is one.
 fn Scene.hazard_sentence(self, part: Part) -> Text? {
   hazard = (try @passage.line(part).hazard).description
   section = @names_where(at => @members[at].part(@song) == part).size
   if section == 0 { return none }
-  stayed = @names_where(at => @members[at].part(@song) == part and @sung[at].part == part).size
-  if stayed == section {
+  cleared = @names_where(at => @members[at].part(@song) == part and @got_through(at, part)).size
+  if cleared == section {
     "The {part.section} {@wording(["cleared", "came through", "made light of"])} their {hazard}."
-  } else if stayed == 0 {
+  } else if cleared == 0 {
     "The {part.section} {@wording(["foundered on", "came to grief on", "were undone by"])} their {hazard}."
   } else {
-    "{stayed} of the {section} {part.section} got through their {hazard}."
+    "{cleared} of the {section} {part.section} got through their {hazard}."
   }
 }
 

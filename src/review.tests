@@ -4,7 +4,7 @@ import ./concerts { no_nerves, perform }
 import ./game { Game }
 import ./practice { Practice }
 import ./samples { sample_choir, sample_song }
-import ./songs { Song }
+import ./songs { Hazard, Song }
 
 fn opening(choir: Choir, song: Song = sample_song()) -> Text {
   performance = perform(choir.members, Practice.new(), song, 50, no_nerves(choir.members.size))
@@ -83,4 +83,31 @@ test "a review has every passage, and names just the singers who strayed" (seed:
       }
     }
   }
+}
+
+test "a section hasn't cleared high or low notes that it sang in another octave" {
+  (hazard, notes, told) = each(
+    (Hazard.high, [60, 62, 64, 69, 69, 64, 62, 60], "foundered on their high notes"),
+    (Hazard.high, [47, 62, 64, 68, 68, 64, 62, 60], "cleared their high notes"),
+    (Hazard.low, [55, 52, 50, 47, 47, 50, 52, 55], "foundered on their low notes"),
+    (Hazard.low, [69, 52, 50, 48, 48, 50, 52, 55], "cleared their low notes"),
+    (Hazard.leaps, [47, 69, 50, 64, 47, 69, 50, 64], "cleared their wide leaps"),
+  )
+  var song = sample_song()
+  edit line = song.passages[0].lines[Int(Part.tenor)]
+  line.hazard = hazard
+  for beat, note in notes { line.notes[beat] = note }
+  text = opening(sample_choir([("Cal", :tenor, 100, "A1")]), song)  // He spans 48 to 68.
+  expect text.contains("The tenors {told}.") and text.contains("Cal had to jump an octave")
+}
+
+test "a follower who was silent for most of a difficult passage didn't get through it" {
+  (reached, told) = each((3, "1 of the 2 sopranos got through"), (4, "The sopranos cleared"))
+  var song = sample_song()
+  edit line = song.passages[0].lines[Int(Part.soprano)]
+  line.hazard = :run
+  for beat in 0..reached { line.notes[beat] = 62 }
+  var choir = sample_choir([("Ada", :soprano, 100, "A1"), ("Ben", :bass, 20, "A2")])
+  choir.assign(1, :soprano, none)
+  expect opening(choir, song).contains("{told} their quick run.")
 }
