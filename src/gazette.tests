@@ -1,0 +1,274 @@
+// Checks every sentence of the Gazette against the singing, by a plain reporter who shares no
+// helper with the real one.
+import random { Rng }
+import ./calendar { occasion, term_name }
+import ./choir { Member }
+import ./concerts { Concert, SungPassage, no_nerves, perform }
+import ./game { Game }
+import ./music { Part }
+import ./review { review }
+import ./risers { all_places }
+import ./session { respond }
+import ./songs { Line, SongId }
+
+// Each list's phrases mean the same, and the plain reporter uses only the first.
+const synonyms: List<List<Text>> = [
+  ["Glorious.", "The hall held its breath.", "It rang like a bell.", "Spine-tingling."],
+  ["Warm and sure.", "Handsomely sung.", "A good, full sound.", "Heads nodded along."],
+  ["Frayed at the edges.", "It held, just.", "Brave, if blurred.", "A little muddy."],
+  ["A tangle.", "Parents studied their shoes.", "Heavy going.", "The seams showed."],
+  ["It fell apart.", "The pianist played on alone.", "A shipwreck.", "Best forgotten."],
+  [" cleared ", " came through ", " made light of "],
+  [" foundered on ", " came to grief on ", " were undone by "],
+  [" carried ", " steadied ", " led "],
+  [" followed ", " drifted after ", " went with ", " slid after "],
+  ["fell silent.", "lost the thread.", "could only mouth the words."],
+]
+
+// Unwraps the paragraphs, drops the blank lines, and puts everything in the plain reporter's words.
+fn plainly(gazette: Str) -> List<Text> {
+  var text = gazette.replace("\n    ", " ")
+  for phrases in synonyms {
+    for phrase in phrases[1..] { text = text.replace(phrase, phrases[0]) }
+  }
+
+  text.lines().filter(line => not line.is_blank()).map(line => copy line.trim())
+}
+
+fn in_english(items: [Text]) -> Text {
+  var text = ""
+  for at, item in items {
+    if at > 0 {
+      text.add(if at == items.size - 1 { " and " } else { ", " })
+    }
+
+    text.add(item)
+  }
+
+  text
+}
+
+// What one singer did in one passage.
+data Deed {
+  name: Text,
+  strength: Int,
+  own_part: Part,
+  part: Part?,
+  leader: Text?,
+  as_written: List<Int> = [],  // The notes that they sang at the written pitch.
+  moved: Int = 0,
+  skipped: Int = 0,
+}
+
+fn deeds(members: [Member], song: SongId, heard: SungPassage) -> List<Deed> {
+  List.filled_by(members.size, at => {
+    (singer, sung) = (members[at].singer, heard.sung[at])
+    var deed = Deed {
+      name: singer.name,
+      strength: singer.strength(),
+      own_part: members[at].part(song),
+      part: sung.part,
+      leader: if sung.outcome is :follows(leader) { members[leader].singer.name } else { none },
+    }
+
+    if sung.part is some(part) {
+      for beat, written in heard.passage.line(part).notes {
+        match sung.notes[beat] {
+          none => deed.skipped += 1
+          some(pitch) => if pitch == written {
+            deed.as_written.push(pitch)
+          } else {
+            deed.moved += 1
+          }
+        }
+      }
+    }
+
+    deed
+  })
+}
+
+fn who(choir: [Deed], did: fn(Deed) -> Bool) -> Text? {
+  names = choir.filter(did).map(deed => copy deed.name)
+  if names.is_empty() { none } else { in_english(names) }
+}
+
+fn hazard_report(section: [Deed], part: Part, line: Line) -> Text? {
+  hazard = try line.hazard
+  if section.is_empty() { return none }
+  through = section.count(
+    deed => deed.part == part
+      and deed.skipped <= 4
+      and (hazard != :high or line.notes.all(note => deed.as_written.any(sung => sung >= note)))
+      and (hazard != :low or line.notes.all(note => deed.as_written.any(sung => sung <= note)))
+  )
+  if through == 0 {
+    return "The {part.section} foundered on their {hazard.description}."
+  }
+
+  if through == section.size {
+    return "The {part.section} cleared their {hazard.description}."
+  }
+
+  "{through} of the {section.size} {part.section} got through their {hazard.description}."
+}
+
+// A line is missing if nobody sounds any of it, and thin if its voices add up to less than 60.
+fn balance_report(choir: [Deed]) -> List<Text> {
+  var missing = List<Text>(), thin = List<Text>(), report = List<Text>()
+  for part in Part.all {
+    voices = choir.filter(deed => deed.part == part and deed.skipped < 8)
+    volume = voices.sum(
+      deed => (25 + deed.strength) * (100 * (2 * deed.as_written.size + deed.moved) / 16) / 100
+    )
+    if voices.is_empty() { missing.push(part.name) } else if volume < 60 { thin.push(part.name) }
+  }
+
+  for (parts, state) in [(missing, "missing"), (thin, "thin")] {
+    if parts.size == 1 { report.push("The {parts[0]} line was {state}.") }
+    if parts.size > 1 { report.push("The {in_english(parts)} lines were {state}.") }
+  }
+
+  report
+}
+
+fn passage_report(choir: [Deed], heard: SungPassage) -> List<Text> {
+  if choir.all(deed => deed.part is none) { return ["Not one singer found the note."] }
+  var report = Part.all.filter_map(part => {
+    hazard_report(choir.filter(deed => deed.own_part == part), part, heard.passage.line(part))
+  })
+
+  if choir.all(deed => deed.part == deed.own_part and deed.leader is none) {
+    report.push("Everyone held their own line.")
+  }
+
+  carrying = choir.filter_map(leader => {
+    helped = try who(choir, deed => deed.leader == leader.name and deed.own_part == leader.own_part)
+    "{leader.name} carried {helped}"
+  })
+
+  if not carrying.is_empty() { report.push(carrying.join("; ") + ".") }
+  for leader in choir {
+    if who(choir, deed => deed.leader == leader.name and deed.own_part != leader.own_part)
+        is some(names) {
+      report.push("{names} followed {leader.name} onto the {leader.own_part.name} line.")
+    }
+  }
+
+  if who(choir, deed => deed.part is none) is some(names) {
+    report.push("With nobody to follow, {names} fell silent.")
+  }
+
+  if who(choir, deed => deed.skipped > 0) is some(names) {
+    report.push("{names} left gaps where the notes were out of reach.")
+  }
+
+  if who(choir, deed => deed.skipped == 0 and deed.moved > 0) is some(names) {
+    report.push("{names} had to jump an octave to stay in range.")
+  }
+
+  report + balance_report(choir)
+}
+
+const verdicts: List<Text> = [
+  "* The refreshments were excellent.",
+  "** Polite applause, mostly from relatives.",
+  "*** An enjoyable evening, warmly received.",
+  "**** A fine concert, and a long ovation.",
+  "***** A night that the town will talk about for years.",
+]
+
+fn plain_gazette(concert: Concert) -> List<Text> {
+  var lines: List<Text> = [
+    "THE GAZETTE on {occasion(concert.term).title} ({term_name(concert.term)})",
+  ]
+  var total = 0
+  for performance in concert.performances {
+    singing = performance.passages.sum(heard => heard.mark) / 4
+    score = singing * performance.appeal / 100
+    total += score
+    lines.push(
+      "{performance.song.title}: singing {singing}, appeal {performance.appeal}, score {score}"
+    )
+    for at, name in ["Opening", "Verse", "Bridge", "Finale"] {
+      heard = performance.passages[at]
+      impression = synonyms[[90, 75, 55, 30].count(least => heard.mark < least)][0]
+      report = passage_report(deeds(concert.members, performance.song.id, heard), heard)
+      lines.push("{name} ({heard.mark}): {impression} {report.join(" ")}")
+    }
+  }
+
+  overall = if concert.performances.size == 3 { total / 3 } else { total / 2 * 88 / 100 }
+  lines + ["{verdicts[[35, 50, 64, 78].count(least => overall >= least)]} Score: {overall}."]
+}
+
+fn expect_true_account(gazette: Str, concert: Concert) {
+  (printed, expected) = (plainly(gazette), plain_gazette(concert))
+  expect printed.size == expected.size
+  for at, line in expected { expect printed[at] == line }
+}
+
+// Picks a program, moves a few singers to other parts and places, and rehearses.
+fn meddle(edit game: Game, edit rng: Rng) {
+  program = rng.sample(game.library.map(song => song.id), rng.between(2, 3))
+  size = game.choir.members.size
+  game.obey(:program(program))
+  for at in 0..size {
+    game.obey(:assign([at], game.choir.members[at].singer.natural_part(), none))
+  }
+
+  for _ in 0..rng.below(6) {
+    game.obey(:assign([rng.below(size)], Part.all[rng.below(4)], program[rng.below(2)]))
+    game.obey(:stand([rng.below(size)], all_places[rng.below(21)]))
+  }
+
+  for hour in 0..6 {
+    game.obey(:rehearse(program[hour % 2], none)) catch :nothing_to_learn {}
+  }
+}
+
+test "every review in a whole game says what was sung, and nothing else" (seed: u64) {
+  set_time_limit(120s)
+  var game = Game.new(seed), rng = random.new(seed)
+  while not game.is_over() {
+    meddle(edit game, edit rng)
+    var backstage = copy game
+    concert = backstage.hold_concert().concert
+    reply = respond(edit game, "concert") else panic("a concert gets a reply")
+    (gazette, _) =
+      reply.text.cut_text(if game.is_over() { "TEN YEARS ON" } else { "OVER THE HOLIDAYS" })
+    expect_true_account(gazette, concert)
+    expect game == backstage
+  }
+}
+
+// Ordinary games seldom have these, so the nerves are made large enough to decide everything.
+test "a review is true when all, none or just one of the singers hold their line" (seed: u64) {
+  var game = Game.new(seed), rng = random.new(seed)
+  meddle(edit game, edit rng)
+  members = game.choir.members
+  for odd_one in 0..members.size {
+    var nerves = no_nerves(members.size)
+    for at, luck in [500, -500, 500, -500] { nerves[at] = members.map(_ => luck) }
+    nerves[2][odd_one] = -500
+    nerves[3][odd_one] = 500
+    performances =
+      game.program.map(id => perform(members, game.practice, game.song(id), 70, nerves))
+    concert = Concert { term: odd_one, members, performances }
+    expect_true_account(review(concert), concert)
+  }
+}
+
+test "the Gazette's praise fits every mark and every score" {
+  var game = Game.new(1)
+  game.obey(:program([SongId(1), SongId(2), SongId(3)]))
+  var concert = game.hold_concert().concert
+  for mark in 0..=100 {
+    for edit performance in concert.performances {
+      performance.appeal = 100
+      for edit heard in performance.passages { heard.mark = mark }
+    }
+
+    expect_true_account(review(concert), concert)
+  }
+}
