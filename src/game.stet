@@ -297,12 +297,13 @@ pub fn Game.hold_concert(edit self) -> Evening {
           + [PastConcert { term: old @term, songs: old @program, score: result.concert.score() }]
   }
 
-  // The next term has six hours and one more song.
+  // The next term has six hours and one more song, in the mood of its occasion.
   claim if succeeds and old @term < 29 {
     @term == old @term + 1
       and @hours_left == 6
       and @library.size == old @library.size + 1
       and (old @library).is_prefix_of(@library)
+      and @library[@library.size - 1].mood == occasion(@term).mood
   }
 
   // Those who stay are a term older, and keep their places and parts. The rest are in the news.
@@ -341,6 +342,7 @@ fn Game.begin_term(edit self, last_concert: Concert) -> List<News> {
   claim reuses_no_id(last_concert.members, old @choir.admitted, @choir.members)
   claim @hours_left == 6
   claim @library.size == old @library.size + 1 and (old @library).is_prefix_of(@library)
+  claim @library[@library.size - 1].mood == occasion(@term).mood
 
   var children = dice(@seed, @term, :children), music = dice(@seed, @term, :music)
   @hours_left = hours_per_term

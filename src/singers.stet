@@ -76,6 +76,10 @@ pub fn Singer.is_star(self) -> Bool { @strength() >= 90 }
 
 // An hour alone with the director, which lasts beyond any one song.
 pub fn Singer.coached(self) -> Singer {
+  // It's still the same child, and they're none the worse for it.
+  claim result == Singer { ..self, ear: result.ear, confidence: result.confidence }
+  claim result.ear >= @ear and result.confidence >= @confidence
+
   Singer { ..self, ear: adjusted(@ear, 3 + @talent.growth), confidence: adjusted(@confidence, 8) }
 }
 
