@@ -52,6 +52,7 @@ fn in_english(items: [Text]) -> Text {
 data Deed {
   name: Text,
   strength: Int,
+  row: Int,
   own_part: Part,
   part: Part?,
   leader: Text?,
@@ -60,12 +61,16 @@ data Deed {
   skipped: Int = 0,
 }
 
+// A note in another octave counts for half.
+fn Deed.percent_sung(self) -> Int { 100 * (2 * @as_written.size + @moved) / 16 }
+
 fn deeds(members: [Member], song: SongId, heard: SungPassage) -> List<Deed> {
   List.filled_by(members.size, at => {
     (singer, sung) = (members[at].singer, heard.sung[at])
     var deed = Deed {
       name: singer.name,
       strength: singer.strength(),
+      row: members[at].place.row,
       own_part: members[at].part(song),
       part: sung.part,
       leader: if sung.outcome is :follows(leader) { members[leader].singer.name } else { none },
@@ -113,15 +118,32 @@ fn hazard_report(section: [Deed], part: Part, line: Line) -> Text? {
   "{through} of the {section.size} {part.section} got through their {hazard.description}."
 }
 
+fn volume(choir: [Deed], part: Part) -> Int {
+  choir
+    .filter(deed => deed.part == part)
+    .sum(deed => (25 + deed.strength) * deed.percent_sung() / 100)
+}
+
+// How right the choir was, by the row, times how full the lines were, with the thinnest twice.
+fn plain_mark(choir: [Deed]) -> Int {
+  earned = choir.sum(deed => {
+    worth = if deed.leader is none { 100 } else if deed.part == deed.own_part { 80 } else { -30 }
+    (4 - deed.row) * (worth * deed.percent_sung() / 100)
+  })
+
+  lines = Part.all.map(part => min(volume(choir, part), 100)).sorted()
+  max(earned, 0) * (lines[0] + lines.sum()) / (500 * choir.sum(deed => 4 - deed.row))
+}
+
 // A line is missing if nobody sounds any of it, and thin if its voices add up to less than 60.
 fn balance_report(choir: [Deed]) -> List<Text> {
   var missing = List<Text>(), thin = List<Text>(), report = List<Text>()
   for part in Part.all {
-    voices = choir.filter(deed => deed.part == part and deed.skipped < 8)
-    volume = voices.sum(
-      deed => (25 + deed.strength) * (100 * (2 * deed.as_written.size + deed.moved) / 16) / 100
-    )
-    if voices.is_empty() { missing.push(part.name) } else if volume < 60 { thin.push(part.name) }
+    if not choir.any(deed => deed.part == part and deed.skipped < 8) {
+      missing.push(part.name)
+    } else if volume(choir, part) < 60 {
+      thin.push(part.name)
+    }
   }
 
   for (parts, state) in [(missing, "missing"), (thin, "thin")] {
@@ -239,6 +261,11 @@ test "every review in a whole game says what was sung, and nothing else" (seed: 
       reply.text.cut_text(if game.is_over() { "TEN YEARS ON" } else { "OVER THE HOLIDAYS" })
     expect_true_account(gazette, concert)
     expect game == backstage
+    for performance in concert.performances {
+      for heard in performance.passages {
+        expect heard.mark == plain_mark(deeds(concert.members, performance.song.id, heard))
+      }
+    }
   }
 }
 
