@@ -28,3 +28,23 @@ test "the bulletin begins with who has left, and a wobble gets no advice" {
     "- Ines's voice has turned breathy for a term, and now spans B3-C5.",
   ]
 }
+
+test "the farewell adds up the ten years as they went" (seed: u64) {
+  var game = Game.new(seed), scores = List<Int>(), news = List<News>()
+  for term in 0..30 {
+    game.obey(:program([game.library[term % 9].id, game.library[term + 8].id]))
+    evening = game.hold_concert()
+    scores.push(evening.concert.score())
+    news.append(evening.news)
+  }
+
+  joined = news.count(item => item is :joined(_))
+  graduated = news.count(item => item is :graduated(_))
+  gave_up = news.count(item => item is :gave_up(_))
+  text = farewell(game).replace("\n", " ")
+  expect text.contains(
+    "{14 + joined} children sang for you: {graduated} graduated, {gave_up} gave up, and {14 + joined - graduated - gave_up} are still in the rows."
+  )
+  expect text.contains("which scored {scores.max() else panic("there are thirty")}.")
+  expect text.contains("Final score: {scores.sum() / 30}.")
+}

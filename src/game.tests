@@ -38,3 +38,10 @@ test "a lesson is refused once a singer has nothing left to learn" {
   expect game.obey(:coach(0)) fails :nothing_to_learn
   expect game == before
 }
+
+test "a concert moves the reputation a quarter of the way to its score" (seed: u64) {
+  var game = Game.new(seed)
+  game.obey(:program([SongId(1), SongId(2)]))
+  score = game.hold_concert().concert.score()
+  expect (4 * (game.reputation - 30) - (score - 30)).abs() <= 2
+}

@@ -65,3 +65,24 @@ test "singers graduate in the year that the roster gave" (seed: u64) {
     expect graduates.sorted() == promised.map(member => copy member.singer.name).sorted()
   }
 }
+
+test "a singer who leans on the part that they have for one song hasn't strayed" {
+  var choir = sample_choir([("Ada", :soprano, 40, "A1"), ("Bea", :alto, 80, "A2")])
+  choir.assign(0, :alto, sample_song().id)
+  _ = sing_and_grow(edit choir, 0)
+  expect choir.members[0].singer.confidence == 42
+}
+
+test "a voice that cracks takes a quarter of its owner's confidence" {
+  (age_in_terms, confidence) = each((38, 70), (39, 52), (40, 70))
+  singer = Singer { ..sample_singer("Ben", :bass, 60), age_in_terms }
+  expect grown(singer, [:held]).confidence == confidence
+}
+
+test "a star is news only once" {
+  var choir = sample_choir([("Ada", :soprano, 89, "A1")])
+  for term in 0..2 {
+    news = sing_and_grow(edit choir, term)
+    expect news.any(item => item is :became_star(singer) and singer.name == "Ada") == (term == 0)
+  }
+}

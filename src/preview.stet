@@ -1,6 +1,6 @@
 // The director's guess at how a song would go tonight, if nobody had nerves.
 import unicode
-import ./concerts { Performance, SungPassage, appeal, no_nerves, perform }
+import ./concerts { Performance, SungPassage, appeal, keeps_the_rules, no_nerves, perform }
 import ./game { Game, nerves }
 import ./marking { fullness, thin_line }
 import ./music { Part }
@@ -12,6 +12,15 @@ const legend = "ok? = nerves could tip them   <Ada = copies Ada   ALTO = pulled 
   + "~ = some of the notes are out of their range"
 
 pub fn forecast(game: Game, song: Song) -> Performance {
+  // It's the concert that there would be, but for nerves.
+  claim result.song == song and result.appeal == appeal(song, game.term, game.past)
+  claim keeps_the_rules(
+    game.choir.members,
+    game.practice,
+    no_nerves(game.choir.members.size),
+    result,
+  )
+
   calm = no_nerves(game.choir.members.size)
   perform(game.choir.members, game.practice, song, appeal(song, game.term, game.past), calm)
 }
