@@ -48,7 +48,13 @@ test "a singer is plain ok just if the worst nerves wouldn't tip them" (seed: u6
 }
 
 test "a line is shown as thin or missing just if the Gazette would call it so" (seed: u64) {
-  game = Game.new(seed)
+  var game = Game.new(seed)
+
+  // A line is seldom thin unless its singers are on the wrong part, so they all move along.
+  for at in 0..game.choir.members.size {
+    game.obey(:assign([at], Part.all[(Int(game.choir.members[at].section) + 1 + at % 3) % 4], none))
+  }
+
   for song in game.library {
     for heard in forecast(game, song).passages {
       sentences = describe_passage(game.choir.members, song.id, heard, 0).split_text(". ").list()
