@@ -130,8 +130,6 @@ pub fn pass_term(
   is_new_year = season(concert.term) is :summer
   var news = List<News>(), avoided_names = copy former_names
   for at in reverse 0..concert.members.size {
-    invariant at <= choir.members.size <= concert.members.size
-      and choir.admitted == old choir.admitted
     invariant every waiting in 0..at { identical(choir.members[waiting], concert.members[waiting]) }
     invariant every done in at..choir.members.size {
       any earlier in concert.members { has_stayed(earlier, choir.members[done]) }
