@@ -5,6 +5,9 @@
   resumed by giving it the same seed and the same lines again.
 - Should practice fade? SPEC.md says that it's remembered, so it never does, and a singer who goes
   back to an old part still knows it.
+- Should nerves follow a song when the program is reordered? They belong to the concert's first, second
+  and third song, so a player who replays a seed can try a song against another position's luck. Tying
+  them to the song would change every seed's game, and so spoil the moves that players have kept.
 
 ## Rules that must always hold
 1. No singer produces a note outside their current range.
@@ -34,7 +37,7 @@ The `rules` command gives the player the main numbers.
 - The program is cleared after each concert. Parts and places stay.
 - The library starts with nine songs, and gains one each term in the mood of that term's occasion.
 - A boy's voice breaks over three terms, and a girl's wobbles for one.
-- Newcomers are 9 to 13, and get the part that fits them best and a free place. They come each
-  autumn, and in other terms only to bring the choir back up to 12.
+- Newcomers are 9 to 13, and get the part that fits them best and a free place. Each autumn they
+  bring the choir up to 13, and one more for each 15 of reputation. In other terms, it's up to 12.
 - A star is a singer with a strength of 90 or more.
 - A preview is free and leaves out nerves. No order can reroll the nerves of a concert.

@@ -32,21 +32,49 @@ keeps your moves, and picks up where you left off when you run it again. Leave w
     touch moves; { grep -vix quit moves; tee -a moves; } | tmp/main --seed 1
 
 ## What's proved
-- In every passage of a concert, each note is within its singer's range on that night.
-- A singer on another part is following someone in the eight places around them, who is holding that
-  part. Nobody is lost while one of those neighbors is holding a line.
-- A rehearsal adds practice only to its own song, and only to the part that each singer has in it at
-  the time. No other order or concert changes practice, and none is stored for a child who has yet
-  to join. A singer's readiness doesn't depend on practice of any other part, song or singer.
-- No two singers share a place.
-- Each rehearsal or lesson takes one of the hours that are left, no other order takes any, and an
-  order that's refused changes nothing.
+In every passage of every concert:
+- Each note is within its singer's range on that night, and comes from the line that they're on.
+- Who holds their line is settled by the singer, the line, their nerves and their own practice of
+  that part of that song. Practice of any other part, song or singer counts for nothing.
+- Everyone else copies the loudest singer who's holding a line in the eight places around them, and
+  is lost just if there's none. So nobody is pulled onto another part from out of earshot.
+- The songs are those of the program, in its order, as they're written in the library.
+- The nerves depend only on the seed, the term, the size of the choir and the song's position in the
+  program. A preview sings by the same rules, without them.
+
+Of every order:
+- It's obeyed just if the rules allow it, and one that's refused changes nothing. Each rehearsal or
+  lesson takes one of the term's six hours, and no other order takes any. Looking at a screen or a
+  preview changes nothing.
+- A rehearsal adds 15, or 40 for one section, up to 100, to what each singer who attends knew of the
+  part that they have in that song. No other order or concert changes practice.
+- Parts change only for those who are assigned one, and only in the songs that it's for. Singers stand
+  where they're told to, others move only to make room, and no two share a place. So a lesson changes
+  nobody's parts or place.
+
+From term to term:
+- Each singer either stays, a term older and with the same place and parts, or is in the news as having
+  graduated at 18 or more in the summer, or given up with a confidence below 15.
+- A newcomer starts with no practice, and the choir always has 12 to 19 singers.
 - Each term has one concert, there are at most thirty, and one is refused only if there's no program
-  or the game is over.
+  or the game is over. It's recorded with its songs and score, and then the program is cleared. The
+  next term has one more song, in the mood of its occasion.
+
+## Where the proofs stop
+They begin at an order that has been read, and end at the game's state and the record of a concert.
+They take as given a singer's range and strength, a line's difficulty, how well a voice carries within
+earshot, the draw of the nerves, and the arithmetic of marks, appeal and scores. They cover calls that
+return, so they don't show that the game never panics. Indexes and number ranges are checked at run
+time where they aren't proved.
 
 ## What's only tested
-How ranges change with age, which neighbor is loudest, how much an hour teaches, the songs, the
-scores, who leaves and joins, the reading of commands, and the wording of reviews and screens.
-Scripted directors play whole games, to check that parts, rows and rehearsal each matter, and so do
-random lines, to check that a game reaches its end and replays the same. Indexes and number ranges
-are checked at run time where they aren't proved.
+- **Reviews.** In whole games, every sentence and mark of the Gazette is compared with what a separate,
+  plain reporter makes of the singing (src/gazette.tests).
+- **Typed lines.** In whole games of random orders, the parts, places, practice, hours and program are
+  compared with a diary that's kept by name, as are the singers' sheets and the news of who has left and
+  joined (src/diary.tests).
+- **Reaching the end.** Games of random lines reach their thirtieth concert and replay the same, and
+  test/play.sh plays one through the built program.
+- **Balance.** Scripted directors check that parts, rows and rehearsal each matter.
+- **The rest,** by examples and generated inputs: all that the proofs take as given, how ear and
+  confidence grow, who has to leave, who joins, the songs, the preview's labels and the other screens.
