@@ -22,3 +22,17 @@ expect_kept 'quit\n'
 expect_kept 'quit \n'
 expect_kept 'status'  # Ctrl-D in the middle of a line
 expect_kept '\000\n'  # Ctrl-Space
+
+# Whatever byte the player slips in, before or after a word, and whether or not the line is ended.
+for code in $(seq 0 255); do
+  key=$(printf '\\%03o' "$code")
+  for ending in "$key" "${key}quit\n" "QUIT$key\n"; do expect_kept "$ending"; done
+done
+
+# Every kind of order is kept: a game that's left after each line is the game played in one go.
+set -- 'program 1 6 9' 'assign Luca alto' 'assign Kit, Seth s in 6' 'stand Kit B3' 'swap Ivo Wilf' \
+  'rehearse 9' 'rehearse 1 alto' 'coach Esme' 'concert' 'roster'
+rm moves
+for line in "$@"; do sit "$line" > /dev/null; done
+sit '' > resumed
+printf '%s\n' "$@" | "$PROGRAM" --seed 1 | cmp - resumed
