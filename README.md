@@ -29,7 +29,7 @@ to him, so he moves in among the altos.
 The game touches no files, but the same seed and lines always give the same game. So this command
 keeps your moves, and picks up where you left off when you run it again. Leave with Ctrl-D.
 
-    touch moves; { grep -vix quit moves; tee -a moves; } | tmp/main --seed 1
+    echo >> moves; { grep -aviw quit moves; tee -a moves; } | tmp/main --seed 1
 
 ## What's proved
 In every passage of every concert:
