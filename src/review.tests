@@ -111,3 +111,32 @@ test "a follower who was silent for most of a difficult passage didn't get throu
   choir.assign(1, :soprano, none)
   expect opening(choir, song).contains("{told} their quick run.")
 }
+
+// The opening's review, in each of its wordings.
+fn openings(choir: Choir) -> List<Text> {
+  song = sample_song()
+  performance = perform(choir.members, Practice.new(), song, 50, no_nerves(choir.members.size))
+  List.filled_by(
+    12,
+    turn => describe_passage(choir.members, song.id, performance.passages[0], turn),
+  )
+}
+
+test "the pianist isn't alone while somebody is singing" {
+  for text in openings(sample_choir([("Ada", :soprano, 90, "A1")])) {
+    expect text.contains("Everyone held their own line.") and not text.contains("alone")
+  }
+}
+
+test "a passage with a thin line isn't a full sound" {
+  var choir = sample_choir([
+    ("Ada", :soprano, 90, "A1"),
+    ("Bea", :alto, 90, "A3"),
+    ("Cal", :tenor, 90, "A5"),
+    ("Eve", :soprano, 90, "C7"),
+  ])
+  choir.assign(3, :bass, none)
+  for text in openings(choir) {
+    expect text.contains("The bass line was thin.") and not text.contains("full")
+  }
+}
