@@ -11,13 +11,15 @@ import ./risers { all_places }
 import ./session { respond }
 import ./songs { Line, SongId }
 
-// Each list's phrases mean the same, and the plain reporter uses only the first.
+// Each list's phrases mean the same, and the plain reporter uses only the first. The first five
+// lists go by the mark alone, so their phrases may only pass judgment. One that says who sang, or
+// how full a line was, has to come from `passage_report`, which looks at the singing.
 const synonyms: List<List<Text>> = [
   ["Glorious.", "The hall held its breath.", "It rang like a bell.", "Spine-tingling."],
-  ["Warm and sure.", "Handsomely sung.", "A good, full sound.", "Heads nodded along."],
+  ["Warm and sure.", "Handsomely sung.", "Heads nodded along."],
   ["Frayed at the edges.", "It held, just.", "Brave, if blurred.", "A little muddy."],
   ["A tangle.", "Parents studied their shoes.", "Heavy going.", "The seams showed."],
-  ["It fell apart.", "The pianist played on alone.", "A shipwreck.", "Best forgotten."],
+  ["It fell apart.", "A shipwreck.", "Best forgotten."],
   [" cleared ", " came through ", " made light of "],
   [" foundered on ", " came to grief on ", " were undone by "],
   [" carried ", " steadied ", " led "],
