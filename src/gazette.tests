@@ -16,10 +16,10 @@ import ./songs { Line, SongId }
 // how full a line was, has to come from `passage_report`, which looks at the singing.
 const synonyms: List<List<Text>> = [
   ["Glorious.", "The hall held its breath.", "It rang like a bell.", "Spine-tingling."],
-  ["Warm and sure.", "Handsomely sung.", "Heads nodded along."],
+  ["Warm and sure.", "Handsomely sung.", "A pleasure to hear.", "Heads nodded along."],
   ["Frayed at the edges.", "It held, just.", "Brave, if blurred.", "A little muddy."],
   ["A tangle.", "Parents studied their shoes.", "Heavy going.", "The seams showed."],
-  ["It fell apart.", "A shipwreck.", "Best forgotten."],
+  ["It fell apart.", "An ordeal for everyone.", "A shipwreck.", "Best forgotten."],
   [" cleared ", " came through ", " made light of "],
   [" foundered on ", " came to grief on ", " were undone by "],
   [" carried ", " steadied ", " led "],

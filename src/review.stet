@@ -9,12 +9,13 @@ import ./singers { Percent }
 import ./singing { Showing, Sung }
 import ./songs { Passage, SongId }
 
+// These go by the mark alone, so they judge a passage without saying what happened in it.
 table impressions(mark: Percent) -> [Text; 4] {
   90..=100 => ["Glorious.", "The hall held its breath.", "It rang like a bell.", "Spine-tingling."]
-  75..=89  => ["Warm and sure.", "Handsomely sung.", "A good, full sound.", "Heads nodded along."]
+  75..=89  => ["Warm and sure.", "Handsomely sung.", "A pleasure to hear.", "Heads nodded along."]
   55..=74  => ["Frayed at the edges.", "It held, just.", "Brave, if blurred.", "A little muddy."]
   30..=54  => ["A tangle.", "Parents studied their shoes.", "Heavy going.", "The seams showed."]
-  else     => ["It fell apart.", "The pianist played on alone.", "A shipwreck.", "Best forgotten."]
+  else     => ["It fell apart.", "An ordeal for everyone.", "A shipwreck.", "Best forgotten."]
 }
 
 table verdict(score: Percent) -> Str {
