@@ -48,3 +48,38 @@ test "the farewell adds up the ten years as they went" (seed: u64) {
   expect text.contains("which scored {scores.max() else panic("there are thirty")}.")
   expect text.contains("Final score: {scores.sum() / 30}.")
 }
+
+test "a child who only ever strayed isn't said to have been lost" {
+  var game = Game.new(1), text = ""
+  game.obey(:assign([game.choir.find("Kit") else panic("he's a founder")], :bass, none))
+  while game.choir.find("Kit") is some(kit) {
+    game.obey(:program([game.library[0].id, game.library[1].id]))
+    for id in copy game.program {
+      game.obey(:rehearse(id, :tenor)) catch :nothing_to_learn {}
+    }
+
+    evening = game.hold_concert()
+    for performance in evening.concert.performances {
+      expect performance.passages.all(heard => heard.sung[kit].outcome is not :lost)
+    }
+
+    text = bulletin(game, evening.news)
+  }
+
+  expect text.contains("gives up the choir at 12.") and not text.contains("Kit has been lost")
+}
+
+// He spans C#3 to D4, which leaves four notes of either part out of reach.
+test "a boy who's with the basses isn't sent to the tenors, where he'd fit no better" {
+  var game = Game.new(1)
+  at = game.choir.find("Luca") else panic("he's a founder")
+  game.obey(:assign([at], :bass, none))
+  dropping = Singer {
+    ..game.choir.members[at].singer,
+    age_in_terms: 44,
+    voice: Voice { adult: :bass, changes_at: 42, offset: 0 },
+  }
+
+  expect news_text(game, :voice_changed(dropping))
+    == "Luca's voice has dropped again, and now spans C#3-D4."
+}
