@@ -22,7 +22,7 @@ fn voice_news(singer: Singer) -> Text {
 // over in a term, so it isn't worth losing practice for.
 fn part_advice(game: Game, singer: Singer) -> Text {
   member = game.choir.members[game.choir.find(singer.name) else panic("the singer has stayed")]
-  if member.section == singer.natural_part() or singer.stage() is :wobbling { return "" }
+  if singer.is_suited_to(member.section) or singer.stage() is :wobbling { return "" }
   " {singer.name} is still with the {member.section.section}, but {singer.natural_part().name} would fit better."
 }
 

@@ -83,10 +83,19 @@ pub fn Singer.coached(self) -> Singer {
   Singer { ..self, ear: adjusted(@ear, 3 + @talent.growth), confidence: adjusted(@confidence, 8) }
 }
 
+// Counts the notes of the part's usual compass that they can't reach.
+fn Singer.notes_missed(self, part: Part) -> Int {
+  part.compass.high - part.compass.low + 1 - @range().overlap(part.compass)
+}
+
 // The part whose usual compass they can reach the most of.
 pub fn Singer.natural_part(self) -> Part {
   if @stage() is :settled { return @voice.adult }
-  range = @range()
-  Part.all.min_by(part => part.compass.high - part.compass.low - range.overlap(part.compass))
-    else panic("there are four parts")
+  Part.all.min_by(part => @notes_missed(part)) else panic("there are four parts")
+}
+
+// No other part would fit them better. Until a voice has settled, two parts can tie.
+pub fn Singer.is_suited_to(self, part: Part) -> Bool {
+  if @stage() is :settled { return part == @voice.adult }
+  @notes_missed(part) == @notes_missed(@natural_part())
 }
