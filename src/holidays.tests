@@ -50,19 +50,19 @@ fn stayer_items(before: Singer, member: Member, is_autumn: Bool) -> List<Text> {
 }
 
 // `singer` is as they were when they left.
-fn leaver_item(singer: Singer, is_autumn: Bool, was_ever_lost: Bool) -> Text {
+fn leaver_item(singer: Singer, is_autumn: Bool, was_lost: Bool) -> Text {
   if is_autumn and singer.age() >= 18 and singer.strength() >= 90 {
     "{singer.name} graduates a star, and leaves a hole that everyone will hear."
   } else if is_autumn and singer.age() >= 18 {
     "{singer.name} graduates, with a card that everyone has signed."
   } else {
-    expect was_ever_lost
+    expect was_lost
     "{singer.name} has been lost too often, and gives up the choir at {singer.age()}."
   }
 }
 
 // `game` is at the start of the new term.
-fn plain_items(before: [Member], game: Game, ever_lost: Set<Int>) -> List<Text> {
+fn plain_items(before: [Member], game: Game, lost: Set<Int>) -> List<Text> {
   is_autumn = game.term % 3 == 0
   song = game.library[game.term + 8]
   var items: List<Text> = [
@@ -74,7 +74,7 @@ fn plain_items(before: [Member], game: Game, ever_lost: Set<Int>) -> List<Text> 
     } else {
       leaver = game.leavers.last_where(each => each.singer.name == earlier.singer.name)
         else panic("whoever has left is remembered")
-      items.push(leaver_item(leaver.singer, is_autumn, ever_lost.has(Int(earlier.id))))
+      items.push(leaver_item(leaver.singer, is_autumn, lost.has(Int(earlier.id))))
     }
   }
 
@@ -90,8 +90,8 @@ fn plain_items(before: [Member], game: Game, ever_lost: Set<Int>) -> List<Text> 
   items
 }
 
-// Easy songs are rehearsed well, so most children stay long enough for their voices to change. But
-// some are put on any part, so they stray, and the advice meets every voice in every section.
+// Some children are put on any part, so that the advice meets every voice in every section. Only
+// one section rehearses, so that there are children who stray after it until they give up.
 fn direct_term(edit game: Game, edit rng: random.Rng) {
   for at in 0..game.choir.members.size {
     singer = game.choir.members[at].singer
@@ -102,26 +102,27 @@ fn direct_term(edit game: Game, edit rng: random.Rng) {
 
   game.obey(:program([game.library[0].id, game.library[1].id]))
   for hour in 0..6 {
-    game.obey(:rehearse(game.program[hour % 2], none)) catch :nothing_to_learn {}
+    game.obey(:rehearse(game.program[hour % 2], :alto)) catch :nothing_to_learn | :empty_section {}
   }
 }
 
 test "the holiday news says what has happened, and nothing else" (seed: u64) {
   set_time_limit(120s)
-  var game = Game.new(seed), rng = random.new(seed), ever_lost = Set<Int>()
+  var game = Game.new(seed), rng = random.new(seed)
   for _ in 0..29 {
     direct_term(edit game, edit rng)
     evening = game.hold_concert()
+    var lost = Set<Int>()
     for performance in evening.concert.performances {
       for heard in performance.passages {
         for at, member in evening.concert.members {
-          if heard.sung[at].outcome is :lost { ever_lost.add(Int(member.id)) }
+          if heard.sung[at].outcome is :lost { lost.add(Int(member.id)) }
         }
       }
     }
 
     text = bulletin(game, evening.news).replace("\n  ", " ")
     printed = text.split_text("\n- ").map(item => copy item)
-    expect printed[1..].sorted() == plain_items(evening.concert.members, game, ever_lost).sorted()
+    expect printed[1..].sorted() == plain_items(evening.concert.members, game, lost).sorted()
   }
 }
