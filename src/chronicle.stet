@@ -33,8 +33,7 @@ fn news_text(game: Game, item: News) -> Text {
     } else {
       "{singer.name} graduates, with a card that everyone has signed."
     }
-    :gave_up(singer) =>
-      "{singer.name} has been lost too often, and gives up the choir at {singer.age()}."
+    :gave_up(singer) => "{singer.name} has lost heart, and gives up the choir at {singer.age()}."
     :joined(singer) => "{singer.name}, {singer.age()}, joins the {singer.natural_part().section}: "
       + "{singer.talent.description}, with strength {singer.strength()}."
     :voice_changed(singer) => voice_news(singer) + part_advice(game, singer)

@@ -104,7 +104,7 @@ fn Diary.read_news(edit self, edit game: Game, reply: Str) {
   @hours = 6
   for item in news.replace("\n  ", " ").replace(",", "").lines() {
     match item.words().list()[..] {
-      ["-", name, "graduates", ..] | ["-", name, "has", "been", "lost", ..] => {
+      ["-", name, "graduates", ..] | ["-", name, "has", "lost", "heart", ..] => {
         expect @children.swap_remove(name) is not none
       }
       ["-", name, age, "joins", "the", section, ..] => {

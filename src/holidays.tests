@@ -1,4 +1,4 @@
-// Checks every item of the holiday news against the choir before and after, and the singing.
+// Checks every item of the holiday news against the choir before and after.
 import random
 import ./chronicle { bulletin }
 import ./choir { Member }
@@ -50,19 +50,19 @@ fn stayer_items(before: Singer, member: Member, is_autumn: Bool) -> List<Text> {
 }
 
 // `singer` is as they were when they left.
-fn leaver_item(singer: Singer, is_autumn: Bool, was_lost: Bool) -> Text {
+fn leaver_item(singer: Singer, is_autumn: Bool) -> Text {
   if is_autumn and singer.age() >= 18 and singer.strength() >= 90 {
     "{singer.name} graduates a star, and leaves a hole that everyone will hear."
   } else if is_autumn and singer.age() >= 18 {
     "{singer.name} graduates, with a card that everyone has signed."
   } else {
-    expect was_lost
-    "{singer.name} has been lost too often, and gives up the choir at {singer.age()}."
+    expect singer.confidence < 15
+    "{singer.name} has lost heart, and gives up the choir at {singer.age()}."
   }
 }
 
 // `game` is at the start of the new term.
-fn plain_items(before: [Member], game: Game, lost: Set<Int>) -> List<Text> {
+fn plain_items(before: [Member], game: Game) -> List<Text> {
   is_autumn = game.term % 3 == 0
   song = game.library[game.term + 8]
   var items: List<Text> = [
@@ -74,7 +74,7 @@ fn plain_items(before: [Member], game: Game, lost: Set<Int>) -> List<Text> {
     } else {
       leaver = game.leavers.last_where(each => each.singer.name == earlier.singer.name)
         else panic("whoever has left is remembered")
-      items.push(leaver_item(leaver.singer, is_autumn, lost.has(Int(earlier.id))))
+      items.push(leaver_item(leaver.singer, is_autumn))
     }
   }
 
@@ -112,17 +112,8 @@ test "the holiday news says what has happened, and nothing else" (seed: u64) {
   for _ in 0..29 {
     direct_term(edit game, edit rng)
     evening = game.hold_concert()
-    var lost = Set<Int>()
-    for performance in evening.concert.performances {
-      for heard in performance.passages {
-        for at, member in evening.concert.members {
-          if heard.sung[at].outcome is :lost { lost.add(Int(member.id)) }
-        }
-      }
-    }
-
     text = bulletin(game, evening.news).replace("\n  ", " ")
     printed = text.split_text("\n- ").map(item => copy item)
-    expect printed[1..].sorted() == plain_items(evening.concert.members, game, lost).sorted()
+    expect printed[1..].sorted() == plain_items(evening.concert.members, game).sorted()
   }
 }
