@@ -1,4 +1,5 @@
 import ./choir { Choir }
+import ./guide { rules }
 import ./practice { Practice }
 import ./samples { sample_choir, sample_song }
 import ./singing { sing_passage }
@@ -47,4 +48,16 @@ test "a line that's sung an octave out counts for half" {
 
 test "silence gets nothing" {
   expect mark(sample_choir([("Eve", :soprano, 10, "A1")])) == 0 and mark(Choir.new()) == 0
+}
+
+test "a wrong line beats silence when that line is short of voices, and the rules say so" {
+  trio: List<(Str, Part, Percent, Str)> = [
+    ("Ada", :soprano, 80, "A1"),
+    ("Bea", :alto, 80, "A2"),
+    ("Cal", :tenor, 80, "A3"),
+  ]
+  straying = sample_choir(trio + [("Dan", :bass, 50, "B7"), ("Eli", :tenor, 10, "C7")])
+  silent = sample_choir(trio + [("Dan", :bass, 50, "B7"), ("Eli", :tenor, 10, "C4")])
+  expect mark(straying) > mark(silent)
+  expect rules().replace("\n", " ").contains("worse than silence, unless")
 }
