@@ -1,6 +1,7 @@
 import ./choir { Choir }
 import ./guide { rules }
 import ./practice { Practice }
+import ./risers { Place }
 import ./samples { sample_choir, sample_song }
 import ./singing { sing_passage }
 
@@ -60,4 +61,22 @@ test "a wrong line beats silence when that line is short of voices, and the rule
   silent = sample_choir(trio + [("Dan", :bass, 50, "B7"), ("Eli", :tenor, 10, "C4")])
   expect mark(straying) > mark(silent)
   expect rules().replace("\n", " ").contains("worse than silence, unless")
+}
+
+test "a wrong line never beats silence when that line is full without it" (
+  part: Part,
+  voice: Part,
+  strength: Percent,
+  place: Place,
+) {
+  var choir = quartet_with([("Eve", voice, strength, "C1")])
+  choir.stand(4, place)
+  choir.assign(4, part, none)
+  song = sample_song()
+  passage = song.passages[0]
+  var sung = sing_passage(choir.members, Practice.new(), song, passage, [0, 0, 0, 0, -500])
+  if sung[4].showing(part) is not :pulled { return }
+  straying = mark_passage(choir.members, sung, song.id, passage)
+  sung[4] = Sung { outcome: :lost, part: none, notes: [none; notes_per_line] }
+  expect straying <= mark_passage(choir.members, sung, song.id, passage)
 }
