@@ -14,7 +14,7 @@ table prominence(row: Row) -> Int {
 }
 
 const follower_credit = 80  // A follower is always a moment late.
-const clash_cost = 30       // A wrong line is worse than silence.
+const clash_cost = 30       // A wrong line costs this, though it adds to that line's fullness.
 
 // A line is full when the voices on it add up to this, which takes one strong singer or two others.
 const full_line = 100
