@@ -6,8 +6,13 @@
 - Should practice fade? SPEC.md says that it's remembered, so it never does, and a singer who goes
   back to an old part still knows it.
 - Should nerves follow a song when the program is reordered? They belong to the concert's first, second
-  and third song, so a player who replays a seed can try a song against another position's luck. Tying
-  them to the song would change every seed's game, and so spoil the moves that players have kept.
+  and third song, so a player who replays a seed can try a song against another position's luck. The best
+  order of three songs beats the worst by about 3 points, and sometimes by 8. Tying them to the song
+  would change every seed's game, and so spoil the moves that players have kept.
+- Should a child who strays add to the line that they join? They do, so now and then a wrong line gets
+  a better mark than silence would. Counting only a line's own singers would change every seed's game.
+- Should the last summer have graduations? The game ends with its concert, so those whom the roster
+  shows as leaving in year 10 are counted as still in the rows, and the farewell names no star of theirs.
 
 ## Rules that must always hold
 1. No singer produces a note outside their current range.
@@ -40,4 +45,6 @@ The `rules` command gives the player the main numbers.
 - Newcomers are 9 to 13, and get the part that fits them best and a free place. Each autumn they
   bring the choir up to 13, and one more for each 15 of reputation. In other terms, it's up to 12.
 - A star is a singer with a strength of 90 or more.
-- A preview is free and leaves out nerves. No order can reroll the nerves of a concert.
+- A preview is free and leaves out nerves. Of a term's orders, only the program's own order
+  affects which nerves a song gets.
+- When a voice changes, the news suggests another part only if it would fit better, and never for a wobble.

@@ -70,6 +70,9 @@ time where they aren't proved.
 ## What's only tested
 - **Reviews.** In whole games, every sentence and mark of the Gazette is compared with what a separate,
   plain reporter makes of the singing (src/gazette.tests).
+- **The holiday news.** In whole games, every item is compared with the choir before and after
+  (src/holidays.tests).
+- **Resuming.** test/resume.sh runs the command above over several sittings, with stray keys.
 - **Typed lines.** In whole games of random orders, the parts, places, practice, hours and program are
   compared with a diary that's kept by name, as are the singers' sheets and the news of who has left and
   joined (src/diary.tests).
