@@ -54,7 +54,8 @@ Of every order:
 
 From term to term:
 - Each singer either stays, a term older and with the same place and parts, or is in the news as having
-  graduated at 18 or more in the summer, or given up with a confidence below 15.
+  graduated at 18 or more in the summer, or given up with a confidence below 15. Nobody who's due to
+  leave for either reason stays on.
 - A newcomer starts with no practice, and the choir always has 12 to 19 singers.
 - Each term has one concert, there are at most thirty, and one is refused only if there's no program
   or the game is over. It's recorded with its songs and score, and then the program is cleared. The
@@ -80,4 +81,4 @@ time where they aren't proved.
   test/play.sh plays one through the built program.
 - **Balance.** Scripted directors check that parts, rows and rehearsal each matter.
 - **The rest,** by examples and generated inputs: all that the proofs take as given, how ear and
-  confidence grow, who has to leave, who joins, the songs, the preview's labels and the other screens.
+  confidence grow, who joins, the songs, the preview's labels and the other screens.

@@ -7,7 +7,7 @@ import ./concerts {
   Concert, Nerves, PastConcert, appeal, keeps_the_rules, longest_program, no_nerves, perform,
   shortest_program,
 }
-import ./growth { News, accounts_for_everyone, pass_term, reuses_no_id }
+import ./growth { News, accounts_for_everyone, keeps_nobody_too_long, pass_term, reuses_no_id }
 import ./music { Part }
 import ./practice { Practice, attends, known_after }
 import ./recruits { founding_choir }
@@ -312,6 +312,11 @@ pub fn Game.hold_concert(edit self) -> Evening {
       and reuses_no_id(old @choir.members, old @choir.admitted, @choir.members)
   }
 
+  // Whoever is due to graduate or give up does leave.
+  claim if succeeds and old @term < 29 {
+    keeps_nobody_too_long(old @choir.admitted, @choir.members, old @term)
+  }
+
   claim if succeeds { @program.is_empty() }
   claim @seed == old @seed
 
@@ -340,6 +345,7 @@ fn Game.begin_term(edit self, last_concert: Concert) -> List<News> {
   proved require identical(@choir.members, last_concert.members)
   claim accounts_for_everyone(last_concert.members, @choir.members, result, last_concert.term)
   claim reuses_no_id(last_concert.members, old @choir.admitted, @choir.members)
+  claim keeps_nobody_too_long(old @choir.admitted, @choir.members, last_concert.term)
   claim @hours_left == 6
   claim @library.size == old @library.size + 1 and (old @library).is_prefix_of(@library)
   claim @library[@library.size - 1].mood == occasion(@term).mood

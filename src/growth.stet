@@ -111,6 +111,16 @@ pub spec fn reuses_no_id(before: [Member], admitted: Int, after: [Member]) -> Bo
   }
 }
 
+// They haven't reached 18 by the end of a summer term, and they still have the heart to sing.
+spec fn may_stay(singer: Singer, term: Term) -> Bool {
+  singer.confidence >= 15 and (term % 3 != 2 or singer.age_in_terms < 18 * 3)
+}
+
+// Nobody who sang in this term is still in the choir when they should have left.
+pub spec fn keeps_nobody_too_long(admitted: Int, after: [Member], term: Term) -> Bool {
+  every member in after { Int(member.id) >= admitted or may_stay(member.singer, term) }
+}
+
 // `choir` is the one that gave the concert. `former_names` are those of earlier leavers.
 pub fn pass_term(
   edit choir: Choir,
@@ -123,6 +133,7 @@ pub fn pass_term(
   proved require identical(choir.members, concert.members)
   claim accounts_for_everyone(concert.members, choir.members, result, concert.term)
   claim reuses_no_id(concert.members, old choir.admitted, choir.members)
+  claim keeps_nobody_too_long(old choir.admitted, choir.members, concert.term)
 
   // However badly it goes, there's a choir for the next concert.
   claim 12 <= choir.members.size <= max(19, old choir.members.size)
@@ -138,6 +149,10 @@ pub fn pass_term(
     invariant every done in at..concert.members.size {
       (any now in at..choir.members.size { has_stayed(concert.members[done], choir.members[now]) })
         or (any item in news { has_left(concert.members[done].singer, item, concert.term) })
+    }
+
+    invariant every done in at..choir.members.size {
+      may_stay(choir.members[done].singer, concert.term)
     }
 
     before = concert.members[at].singer
@@ -160,6 +175,7 @@ pub fn pass_term(
   while choir.members.size < wanted_size(is_new_year, reputation) {
     invariant accounts_for_everyone(concert.members, choir.members, news, concert.term)
     invariant reuses_no_id(concert.members, old choir.admitted, choir.members)
+    invariant keeps_nobody_too_long(old choir.admitted, choir.members, concert.term)
     invariant choir.admitted >= old choir.admitted
 
     singer = recruit(choir, reputation, avoided_names, edit rng)
