@@ -10,6 +10,7 @@ pub type Command =
   | help
   | rules
   | history
+  | cup
   | status
   | roster
   | singer(Size)
@@ -36,6 +37,7 @@ table Verb | usage: Str                   | purpose: Str {
   coach    | "coach NAME"                 | "an hour on one singer's ear and confidence"
   preview  | "preview [N...]"             | "see how the program would go; it's free"
   concert  | "concert"                    | "sing the program, and end the term"
+  cup      | "cup"                        | "this year's County Cup, and your results"
   history  | "history"                    | "your concerts so far"
   rules    | "rules"                      | "how singing, rehearsal and scores work"
   help     | "help"                       | "this list"
@@ -85,6 +87,7 @@ pub fn parse(game: Game, line: Str) -> Command? {
     (:help, []) => :help
     (:rules, []) => :rules
     (:history, []) => :history
+    (:cup, []) => :cup
     (:status, []) => :status
     (:roster, []) => :roster
     (:singer, [name]) => :singer(read_singer(game, name))

@@ -1,12 +1,13 @@
 // The state of a game, and the orders that change it.
 import random { Rng }
-import ./calendar { Term, occasion, term_count, year }
+import ./calendar { Term, occasion, season, term_count, year }
 import ./choir { Choir, SingerId, has_same_parts, is_assigned }
 import ./composer { compose, new_title }
 import ./concerts {
   Concert, Nerves, PastConcert, appeal, keeps_the_rules, longest_program, no_nerves, perform,
   shortest_program,
 }
+import ./cup { Cup }
 import ./growth { News, accounts_for_everyone, keeps_nobody_too_long, pass_term, reuses_no_id }
 import ./music { Part }
 import ./practice { Practice, attends, known_after }
@@ -41,11 +42,12 @@ pub type Game {
   pub readonly hours_left: Hours = hours_per_term,
   pub readonly reputation: Percent = 30,
   pub readonly choir: Choir,
-  pub readonly library: List<Song> = [],  // Song n is at n - 1.
+  pub readonly library: List<Song>,  // Song n is at n - 1.
   pub readonly program: List<SongId> = [],
   pub readonly practice: Practice = Practice.new(),
   pub readonly past: List<PastConcert> = [],
   pub readonly leavers: List<Leaver> = [],
+  pub readonly cup: Cup,
 }
   // Each earlier term had exactly one concert, and so has the last once the game is over.
   claim @past.size == @term or (@past.size == 30 and @term == 29)
@@ -93,14 +95,15 @@ pub fn Game.new(seed: u64) -> Game {
   }
 
   var children = dice(seed, 0, :children), music = dice(seed, 0, :music)
-  var game = Game { seed, choir: founding_choir(edit children) }
-  for (mood, grade) in first_songs { game.add_song(mood, grade, edit music) }
-  game
+  var library = List<Song>()
+  for (mood, grade) in first_songs { add_song(edit library, mood, grade, edit music) }
+  cup = Cup.new(library)
+  Game { seed, choir: founding_choir(edit children), library, cup }
 }
 
-fn Game.add_song(edit self, mood: Mood, grade: Grade, edit rng: Rng) {
-  title = new_title(mood, @library, edit rng)
-  @library.push(compose(SongId(@library.size + 1), title, mood, grade, edit rng))
+fn add_song(edit library: List<Song>, mood: Mood, grade: Grade, edit rng: Rng) {
+  title = new_title(mood, library, edit rng)
+  library.push(compose(SongId(library.size + 1), title, mood, grade, edit rng))
 }
 
 pub fn Game.is_over(self) -> Bool { @past.size == term_count }
@@ -355,7 +358,8 @@ fn Game.begin_term(edit self, last_concert: Concert) -> List<News> {
 
   // Each term brings a song for its occasion, and they get harder over the years.
   grade = music.between(2 + year(@term) / 6, min(3 + year(@term) / 3, 5))
-  @add_song(occasion(@term).mood, grade, edit music)
+  add_song(edit @library, occasion(@term).mood, grade, edit music)
+  if season(@term) is :autumn { @cup.begin_year(@library) }
 
   former_names = @leavers.map(leaver => leaver.singer.name)
   news = pass_term(edit @choir, last_concert, @reputation, former_names, edit children)

@@ -1,6 +1,6 @@
 // What the player can look at between orders. No screen ends with a line feed.
 import unicode
-import ./calendar { occasion, term_count, term_name }
+import ./calendar { occasion, season, term_count, term_name }
 import ./choir { Member }
 import ./concerts { appeal, last_sung }
 import ./game { Game }
@@ -20,6 +20,18 @@ pub fn program_line(game: Game) -> Text {
   paragraph("Program: {listed(game.program.map(id => "{game.song(id).title} ({Int(id)})"))}.")
 }
 
+fn cup_line(game: Game) -> Text {
+  contest = game.cup.contest()
+  entry = if season(game.term) is :summer { "Entries closed" } else { "Not entered" }
+  "Cup: {contest.class.title}, test piece {Int(contest.test_piece)}, {contest.mark_to_beat} to beat. {entry}."
+}
+
+pub fn cup_sheet(game: Game) -> Text {
+  contest = game.cup.contest()
+  song = game.song(contest.test_piece)
+  "{cup_line(game)}\nTest piece: {song.title}, grade {song.grade}.\nRival: {contest.class.rival}."
+}
+
 pub fn status(game: Game) -> Text {
   event = occasion(game.term)
   var text = "== {term_name(game.term)} (concert {game.term + 1} of {term_count}) ==\n"
@@ -31,7 +43,7 @@ pub fn status(game: Game) -> Text {
 
   text.add("Singers: {game.choir.members.size}. Reputation: {game.reputation}. ")
   text.add("Rehearsal hours left: {game.hours_left}.\n")
-  text + program_line(game)
+  text + "{program_line(game)}\n{cup_line(game)}"
 }
 
 fn voice_label(singer: Singer) -> Text {

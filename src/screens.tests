@@ -23,6 +23,7 @@ test "the screens list everything, and fit a terminal" (seed: u64) {
   expect game.library.all(song => library(game).contains(song.title))
   screens = [
     status(game),
+    cup_sheet(game),
     roster(game),
     rows(game),
     library(game),

@@ -51,6 +51,7 @@ fn carry_out(edit game: Game, command: Command) -> Text {
     :help => commands.help()
     :rules => guide.rules()
     :history => chronicle.history(game)
+    :cup => screens.cup_sheet(game)
     :status => screens.status(game)
     :roster => screens.roster(game)
     :singer(at) => screens.singer_sheet(game, game.choir.members[at])

@@ -1,0 +1,45 @@
+// The County Cup: each year's contest, and how the choir has fared.
+import ./songs { Grade, Song, SongId }
+
+pub table Class | title: Str | top_grade: Grade | rival: Str          | first_mark: Int {
+  bronze        | "Bronze"   | 3                | "Millbrook Juniors" | 210
+  silver        | "Silver"   | 4                | "Harbor Voices"     | 225
+  gold          | "Gold"     | 5                | "Abbey Choristers"  | 240
+}
+
+// What's announced in the autumn, and stands for the year.
+pub data Contest { class: Class, test_piece: SongId, mark_to_beat: Int }
+
+pub type Cup {
+  pub readonly contests: List<Contest>,  // One for each year so far, entered or not.
+}
+  claim @contests.size >= 1
+  // No song is the test piece twice.
+  claim every a in 0..@contests.size {
+    every b in 0..a { @contests[a].test_piece != @contests[b].test_piece }
+  }
+
+pub fn Cup.new(library: [Song]) -> Cup {
+  test_piece = choose_test_piece(library, :bronze, [])
+  Cup { contests: [Contest { class: :bronze, test_piece, mark_to_beat: Class.bronze.first_mark }] }
+}
+
+// This year's.
+pub fn Cup.contest(self) -> Contest { @contests[@contests.size - 1] }
+
+fn choose_test_piece(library: [Song], class: Class, earlier: [Contest]) -> SongId {
+  allowed = library.filter(song => {
+    song.grade <= class.top_grade and not earlier.any(contest => contest.test_piece == song.id)
+  })
+
+  hardest = allowed.max_by(song => (song.grade, Int(song.id)))
+    else panic("the first year brings eleven songs that any class allows, for ten contests")
+  hardest.id
+}
+
+// The library already has the autumn's new song.
+pub fn Cup.begin_year(edit self, library: [Song]) {
+  class = @contest().class
+  test_piece = choose_test_piece(library, class, @contests)
+  @contests.push(Contest { class, test_piece, mark_to_beat: class.first_mark })
+}
