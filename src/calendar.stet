@@ -31,5 +31,8 @@ pub fn year(term: Term) -> Int { term / terms_per_year + 1 }
 pub fn season(term: Term) -> Season { Season.all[term % terms_per_year] }
 pub fn term_name(term: Term) -> Text { "Year {year(term)}, {season(term).name}" }
 
+// The County Cup is judged in summer, when it's too late to enter, or to withdraw for free.
+pub fn is_cup_term(term: Term) -> Bool { season(term) is :summer }
+
 // The occasions come around every three years, so the player can plan ahead.
 pub fn occasion(term: Term) -> Occasion { occasions(season(term))[(year(term) + 1) % 3] }

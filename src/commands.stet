@@ -38,6 +38,8 @@ table Verb | usage: Str                   | purpose: Str {
   preview  | "preview [N...]"             | "see how the program would go; it's free"
   concert  | "concert"                    | "sing the program, and end the term"
   cup      | "cup"                        | "this year's County Cup, and your results"
+  enter    | "enter"                      | "enter this year's cup, in autumn or spring"
+  withdraw | "withdraw"                   | "pull out of the cup; in summer it costs reputation"
   history  | "history"                    | "your concerts so far"
   rules    | "rules"                      | "how singing, rehearsal and scores work"
   help     | "help"                       | "this list"
@@ -111,6 +113,8 @@ pub fn parse(game: Game, line: Str) -> Command? {
     (:rehearse, [number]) => :order(:rehearse(read_song(game, number), none))
     (:rehearse, [number, part]) => :order(:rehearse(read_song(game, number), read_part(part)))
     (:coach, [name]) => :order(:coach(read_singer(game, name)))
+    (:enter, []) => :order(:enter)
+    (:withdraw, []) => :order(:withdraw)
     (:preview, numbers) => :preview(numbers.map(number => read_song(game, number)))
     (:concert, []) => :concert
     (:quit, []) => :quit

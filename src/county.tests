@@ -31,3 +31,56 @@ test "a test piece is set each autumn, even for a choir that doesn't enter" {
     "Rival: Millbrook Juniors.",
   ]
 }
+
+test "entering and withdrawing are free in autumn and spring" {
+  var game = Game.new(1)
+  _ = say(edit game, each("", "program 1 2; concert"))
+  before = game
+  expect say(edit game, "withdraw") == "You aren't entered."
+  expect say(edit game, "enter") == "Cup: Bronze, test piece 9, 210 to beat. Entered."
+  expect say(edit game, "enter") == "You're already entered."
+  expect say(edit game, "status").ends_with(
+    "Rehearsal hours left: 6.\nProgram: not chosen yet.\nCup: Bronze, test piece 9, 210 to beat. Entered."
+  )
+  expect say(edit game, "withdraw") == "Cup: Bronze, test piece 9, 210 to beat. Not entered."
+  expect game == before
+}
+
+test "a choir with no hours left can still enter and withdraw" {
+  var game = Game.new(1)
+  _ = say(edit game, "rehearse 1;".repeat(6))
+  expect say(edit game, "enter").ends_with(" Entered.")
+  expect say(edit game, "withdraw").ends_with(" Not entered.")
+}
+
+test "entries are closed in summer, and a choir that isn't entered has nothing to withdraw from" {
+  var game = Game.new(2)
+  _ = say(edit game, "program 1 2; concert; program 2 3; concert")
+  before = game
+  expect say(edit game, "enter") == "Entries are closed."
+  expect say(edit game, "withdraw") == "You aren't entered."
+  expect game == before
+}
+
+test "in summer, an entered choir has to sing the test piece or pay to withdraw" {
+  var game = Game.new(3)
+  expect say(edit game, "program 1 2; concert; enter; program 2 3; concert").ends_with(
+    "Reputation: 30. Rehearsal hours left: 6.\nProgram: not chosen yet.\nCup: Bronze, test piece 9, 210 to beat. Entered."
+  )
+  expect say(edit game, "concert") == "Pick a program first, as in: program 1 2 3"
+  expect say(edit game, "program 1 4")
+    == "Program: Home to Tanner's Hill (1) and Nightfall on Candle Street (4)."
+  before = game
+  expect say(edit game, "concert") == "Put the test piece in the program, or withdraw."
+  expect say(edit game, "enter") == "You're already entered."
+  expect game == before
+  expect say(edit game, "withdraw") == "Cup: Bronze, test piece 9, 210 to beat. Entries closed."
+  expect say(edit game, "enter") == "Entries are closed."
+  expect say(edit game, "status").contains("Singers: 14. Reputation: 25. Rehearsal hours left: 6.")
+  expect say(edit game, "concert").starts_with("THE GAZETTE")
+}
+
+test "an entry is for one year alone" {
+  var game = Game.new(1)
+  expect say(edit game, "enter" + "; program 1 9; concert".repeat(3)).ends_with(" Not entered.")
+}

@@ -1,6 +1,8 @@
 // The County Cup: each year's contest, and how the choir has fared.
 import ./songs { Grade, Song, SongId }
 
+pub const late_withdrawal_cost = 5  // In reputation.
+
 pub table Class | title: Str | top_grade: Grade | rival: Str          | first_mark: Int {
   bronze        | "Bronze"   | 3                | "Millbrook Juniors" | 210
   silver        | "Silver"   | 4                | "Harbor Voices"     | 225
@@ -12,6 +14,7 @@ pub data Contest { class: Class, test_piece: SongId, mark_to_beat: Int }
 
 pub type Cup {
   pub readonly contests: List<Contest>,  // One for each year so far, entered or not.
+  pub readonly is_entered: Bool = false,
 }
   claim @contests.size >= 1
   // No song is the test piece twice.
@@ -26,6 +29,9 @@ pub fn Cup.new(library: [Song]) -> Cup {
 
 // This year's.
 pub fn Cup.contest(self) -> Contest { @contests[@contests.size - 1] }
+
+pub fn Cup.enter(edit self) { @is_entered = true }
+pub fn Cup.withdraw(edit self) { @is_entered = false }
 
 fn choose_test_piece(library: [Song], class: Class, earlier: [Contest]) -> SongId {
   allowed = library.filter(song => {
@@ -42,4 +48,5 @@ pub fn Cup.begin_year(edit self, library: [Song]) {
   class = @contest().class
   test_piece = choose_test_piece(library, class, @contests)
   @contests.push(Contest { class, test_piece, mark_to_beat: class.first_mark })
+  @is_entered = false
 }

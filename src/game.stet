@@ -1,19 +1,19 @@
 // The state of a game, and the orders that change it.
 import random { Rng }
-import ./calendar { Term, occasion, season, term_count, year }
+import ./calendar { Term, is_cup_term, occasion, season, term_count, year }
 import ./choir { Choir, SingerId, has_same_parts, is_assigned }
 import ./composer { compose, new_title }
 import ./concerts {
   Concert, Nerves, PastConcert, appeal, keeps_the_rules, longest_program, no_nerves, perform,
   shortest_program,
 }
-import ./cup { Cup }
+import ./cup { Cup, late_withdrawal_cost }
 import ./growth { News, accounts_for_everyone, keeps_nobody_too_long, pass_term, reuses_no_id }
 import ./music { Part }
 import ./practice { Practice, attends, known_after }
 import ./recruits { founding_choir }
 import ./risers { Place, places_per_row }
-import ./singers { Percent, Singer }
+import ./singers { Percent, Singer, adjusted }
 import ./songs { Grade, Mood, Song, SongId }
 
 pub const hours_per_term = 6
@@ -117,6 +117,8 @@ pub type Order =
   | stand(singers: List<Size>, first: Place)  // They go side by side, from that place to the right.
   | rehearse(song: SongId, section: Part?)  // With no section, it's for everyone.
   | coach(singer: Size)
+  | enter  // For this year's cup.
+  | withdraw
 
 pub fn Order.takes_an_hour(self) -> Bool { self is :rehearse(_, _) | :coach(_) }
 
@@ -129,6 +131,10 @@ pub table Refusal  | message: Str {
   empty_section    | "Nobody has that part in that song."
   nothing_to_learn | "There's nothing left to learn there, so keep the hour."
   no_program       | "Pick a program first, as in: program 1 2 3"
+  already_entered  | "You're already entered."
+  entries_closed   | "Entries are closed."
+  not_entered      | "You aren't entered."
+  no_test_piece    | "Put the test piece in the program, or withdraw."
   game_over        | "Your ten years are over."
 }
 
@@ -156,6 +162,11 @@ fn Game.refusal(self, order: Order) -> Refusal? {
       singer = @choir.members[at].singer
       if singer.coached() == singer { return :nothing_to_learn }
     }
+    :enter => {
+      if @cup.is_entered { return :already_entered }
+      if is_cup_term(@term) { return :entries_closed }
+    }
+    :withdraw => if not @cup.is_entered { return :not_entered }
   }
 
   none
@@ -176,6 +187,8 @@ spec fn Game.allows(self, order: Order) -> Bool {
     :coach(at) => @hours_left > 0
       and at < @choir.members.size
       and (@choir.members[at].singer.ear < 100 or @choir.members[at].singer.confidence < 100)
+    :enter => not @cup.is_entered and @term % 3 != 2
+    :withdraw => @cup.is_entered
   }
 }
 
@@ -249,8 +262,20 @@ pub fn Game.obey(edit self, order: Order) {
   // The program is the last one that the player picked, and no order touches the library or the
   // past.
   claim @program == if succeeds and order is :program(songs) { songs } else { old @program }
-  claim @library == old @library and @past == old @past and @reputation == old @reputation
+  claim @library == old @library and @past == old @past
   claim @term == old @term and @seed == old @seed
+
+  // The choir is entered just when the player says so, and no order changes what it's up against.
+  claim @cup.is_entered
+    == if succeeds and order is :enter | :withdraw { order is :enter } else { old @cup.is_entered }
+  claim @cup.contests == old @cup.contests
+
+  // Only a withdrawal in summer costs any reputation.
+  claim if succeeds and order is :withdraw and @term % 3 == 2 {
+    @reputation == max(old @reputation - 5, 0)
+  } else {
+    @reputation == old @reputation
+  }
 
   if @refusal(order) is some(reason) { fail reason }
   if order.takes_an_hour() { @hours_left -= 1 }
@@ -262,14 +287,27 @@ pub fn Game.obey(edit self, order: Order) {
     }
     :rehearse(song, section) => @practice.rehearse(@choir.members, song, section)
     :coach(at) => @choir.update(at, @choir.members[at].singer.coached())
+    :enter => @cup.enter()
+    :withdraw => {
+      @cup.withdraw()
+      if is_cup_term(@term) { @reputation = adjusted(@reputation, -late_withdrawal_cost) }
+    }
   }
 }
+
+fn Game.is_cup_night(self) -> Bool { @cup.is_entered and is_cup_term(@term) }
+
+spec fn Game.faces_the_adjudicator(self) -> Bool { @cup.is_entered and @term % 3 == 2 }
 
 pub data Evening { concert: Concert, news: List<News> }
 
 // Sings the program, and then moves on to the next term if there is one.
 pub fn Game.hold_concert(edit self) -> Evening {
-  claim fails == ((old @past).size == 30 or (old @program).is_empty())
+  claim fails
+    == ((old @past).size == 30
+      or (old @program).is_empty()
+      or ((old self).faces_the_adjudicator()
+        and not (old @program).has((old @cup).contest().test_piece)))
   claim if fails { identical(self, old self) } else { @past.size == old @past.size + 1 }
   claim identical(@practice, old @practice)
 
@@ -325,6 +363,7 @@ pub fn Game.hold_concert(edit self) -> Evening {
 
   if @is_over() { fail Refusal.game_over }
   if @program.is_empty() { fail Refusal.no_program }
+  if @is_cup_night() and not @program.has(@cup.contest().test_piece) { fail Refusal.no_test_piece }
 
   luck = concert_nerves(@seed, @term, @choir.members.size)
   performances = List.filled_by(@program.size, at => {

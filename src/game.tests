@@ -45,3 +45,17 @@ test "a concert moves the reputation a quarter of the way to its score" (seed: u
   score = game.hold_concert().concert.score()
   expect (4 * (game.reputation - 30) - (score - 30)).abs() <= 2
 }
+
+test "withdrawing in summer costs 5 reputation, down to 0" {
+  (before, after) = each((100, 95), (5, 0), (4, 0), (0, 0))
+  var game = Game.new(1)
+  game.obey(:enter)
+  for _ in 0..2 {
+    game.obey(:program([SongId(1), SongId(2)]))
+    _ = game.hold_concert()
+  }
+
+  game.reputation = before
+  game.obey(:withdraw)
+  expect game.reputation == after
+}

@@ -1,6 +1,6 @@
 // What the player can look at between orders. No screen ends with a line feed.
 import unicode
-import ./calendar { occasion, season, term_count, term_name }
+import ./calendar { is_cup_term, occasion, term_count, term_name }
 import ./choir { Member }
 import ./concerts { appeal, last_sung }
 import ./game { Game }
@@ -20,9 +20,16 @@ pub fn program_line(game: Game) -> Text {
   paragraph("Program: {listed(game.program.map(id => "{game.song(id).title} ({Int(id)})"))}.")
 }
 
-fn cup_line(game: Game) -> Text {
+pub fn cup_line(game: Game) -> Text {
   contest = game.cup.contest()
-  entry = if season(game.term) is :summer { "Entries closed" } else { "Not entered" }
+  entry = if game.cup.is_entered {
+    "Entered"
+  } else if is_cup_term(game.term) {
+    "Entries closed"
+  } else {
+    "Not entered"
+  }
+
   "Cup: {contest.class.title}, test piece {Int(contest.test_piece)}, {contest.mark_to_beat} to beat. {entry}."
 }
 

@@ -40,6 +40,7 @@ fn confirmation(game: Game, order: Order) -> Text {
       "After an hour with you, {singer.name} has ear {singer.ear} and confidence {singer.confidence}. "
         + "Hours left: {game.hours_left}."
     }
+    :enter | :withdraw => screens.cup_line(game)
   }
 }
 

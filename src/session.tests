@@ -165,6 +165,9 @@ fn any_line(game: Game, edit rng: random.Rng) -> Text {
     "singer {name}",
     "roster",
     "songs",
+    "cup",
+    "enter",
+    "withdraw",
     "concert",
   ]
   lines[rng.below(lines.size)]

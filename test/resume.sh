@@ -31,7 +31,7 @@ done
 
 # Every kind of order is kept: a game that's left after each line is the game played in one go.
 set -- 'program 1 6 9' 'assign Luca alto' 'assign Kit, Seth s in 6' 'stand Kit B3' 'swap Ivo Wilf' \
-  'rehearse 9' 'rehearse 1 alto' 'coach Esme' 'concert' 'roster'
+  'rehearse 9' 'rehearse 1 alto' 'coach Esme' 'enter' 'concert' 'withdraw' 'roster'
 rm moves
 for line in "$@"; do sit "$line" > /dev/null; done
 sit '' > resumed
