@@ -84,3 +84,18 @@ test "an entry is for one year alone" {
   var game = Game.new(1)
   expect say(edit game, "enter" + "; program 1 9; concert".repeat(3)).ends_with(" Not entered.")
 }
+
+test "a preview of the test piece with a different song ends with the adjudicator's marks" {
+  var game = Game.new(1)
+  _ = say(edit game, each("", "enter"))
+  _ = say(edit game, "rehearse 9; rehearse 9; rehearse 9; rehearse 6; rehearse 6")
+  legend = "\n~ = some of the notes are out of their range"
+  for lines in ["preview 9", "preview 9 9", "preview 1 6", "program 1 6; preview"] {
+    expect say(edit game, lines).ends_with(legend)
+  }
+
+  for lines in ["preview 1 9 6", "preview 9 9 6", "preview 1 1 9 9 6", "program 6 9; preview"] {
+    expect say(edit game, lines)
+      .ends_with("{legend}\nAdjudicator: test piece 68, independence 58, own choice 46, total 172.")
+  }
+}

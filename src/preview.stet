@@ -1,5 +1,6 @@
 // The director's guess at how a song would go tonight, if nobody had nerves.
 import unicode
+import ./adjudicator { Marks, adjudicate }
 import ./concerts { Performance, SungPassage, appeal, keeps_the_rules, no_nerves, perform }
 import ./game { Game, nerves }
 import ./marking { fullness, thin_line }
@@ -73,6 +74,13 @@ fn song_preview(game: Game, song: Song) -> Text {
   "{score_line(performance)}\n{unicode.format_table(rows, [])}"
 }
 
+// Each song is heard once, however often the player names it.
+fn forecast_marks(game: Game, songs: [SongId]) -> Marks? {
+  named = game.library.filter(song => songs.has(song.id))
+  adjudicate(named.map(song => forecast(game, song)), game.cup.contest().test_piece)
+}
+
 pub fn preview(game: Game, songs: [SongId]) -> Text {
-  songs.map(id => song_preview(game, game.song(id)) + "\n").join("") + legend
+  text = songs.map(id => song_preview(game, game.song(id)) + "\n").join("") + legend
+  if forecast_marks(game, songs) is some(marks) { "{text}\n{marks.text()}" } else { text }
 }
