@@ -1,5 +1,6 @@
 // The choir's story: the news between terms, and the look back at the end.
-import ./calendar { occasion, term_name }
+import ./calendar { occasion, term_name, years }
+import ./cup { Verdict }
 import ./game { Game }
 import ./growth { News }
 import ./prose { listed, paragraph }
@@ -57,6 +58,15 @@ pub fn bulletin(game: Game, news: [News]) -> Text {
   items = news.sorted_by(item => news_order(item)).map(item => news_text(game, item))
     + ["New in the library: {song.title} ({Int(song.id)}), {song.mood.name}, grade {song.grade}."]
   "OVER THE HOLIDAYS\n" + items.map(item => "- " + paragraph(item, 2).trim_start()).join("\n")
+}
+
+pub fn announcement(verdict: Verdict) -> Text {
+  class = verdict.contest.class
+  outcome = if verdict.is_won() { "won against" } else { "lost to" }
+  var text = "{verdict.marks.text()}\n"
+  text.add("{class.title} cup {outcome} {class.rival} ({verdict.contest.mark_to_beat}).")
+  if verdict.year < years { text.add(" Next year: {verdict.next_class().title}.") }
+  text
 }
 
 // A line for each concert, with a bar for its score.

@@ -1,4 +1,7 @@
+import ./adjudicator { Marks }
+import ./cup { Contest }
 import ./singers { Voice }
+import ./songs { SongId }
 
 test "the news of a broken voice says when the part no longer fits" {
   game = Game.new(1)
@@ -82,4 +85,16 @@ test "a boy who's with the basses isn't sent to the tenors, where he'd fit no be
 
   expect news_text(game, :voice_changed(dropping))
     == "Luca's voice has dropped again, and now spans C#3-D4."
+}
+
+test "the last year's verdict says nothing of next year" {
+  contest = Contest { class: :gold, test_piece: SongId(30), mark_to_beat: 245 }
+  (year, own_choice, sentence) = each(
+    (9, 66, "Gold cup won against Abbey Choristers (245). Next year: Gold."),
+    (9, 35, "Gold cup lost to Abbey Choristers (245). Next year: Silver."),
+    (10, 66, "Gold cup won against Abbey Choristers (245)."),
+    (10, 35, "Gold cup lost to Abbey Choristers (245)."),
+  )
+  marks = Marks { test_piece: 90, independence: 90, own_choice }
+  expect announcement(Verdict { year, contest, marks }).lines()[1..] == [sentence]
 }

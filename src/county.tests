@@ -99,3 +99,41 @@ test "a preview of the test piece with a different song ends with the adjudicato
       .ends_with("{legend}\nAdjudicator: test piece 68, independence 58, own choice 46, total 172.")
   }
 }
+
+test "a tie loses" {
+  var game = Game.new(1)
+  _ = say(edit game, "enter; rehearse 9; rehearse 9; rehearse 9; program 1 2; concert")
+  reply = say(edit game, "program 2 3; concert; rehearse 9; rehearse 7; program 7 9; concert")
+  expect reply.contains(
+    "Score: 49.\n\nAdjudicator: test piece 86, independence 80, own choice 44, total 210.\n"
+      + "Bronze cup lost to Millbrook Juniors (210). Next year: Bronze.\n\nOVER THE HOLIDAYS"
+  )
+  expect reply.contains("Dot, 10, joins the sopranos: a natural, with strength 38.")
+  expect reply.contains("Singers: 15. Reputation: 33.")
+  expect say(edit game, "cup").lines() == [
+    "Cup: Bronze, test piece 12, 210 to beat. Not entered.",
+    "Test piece: Hurrah for the Old Ferry, grade 2.",
+    "Rival: Millbrook Juniors.",
+    "Year 1: Bronze, 210 to 210, lost.",
+  ]
+}
+
+const winning_year = "enter; rehearse 9; rehearse 9; rehearse 9; program 1 2; concert; "
+  + "rehearse 9; program 2 3; concert; rehearse 9; rehearse 1; program 1 9; concert"
+
+test "a win moves the choir up, and its reputation draws better newcomers" {
+  var game = Game.new(1)
+  reply = say(edit game, winning_year)
+  expect reply.contains(
+    "Score: 51.\n\nAdjudicator: test piece 99, independence 96, own choice 43, total 238.\n"
+      + "Bronze cup won against Millbrook Juniors (210). Next year: Silver.\n\nOVER THE HOLIDAYS"
+  )
+  expect reply.contains("Dot, 10, joins the sopranos: a natural, with strength 40.")
+  expect reply.contains("Singers: 15. Reputation: 44.")
+  expect say(edit game, "cup").lines() == [
+    "Cup: Silver, test piece 12, 225 to beat. Not entered.",
+    "Test piece: Hurrah for the Old Ferry, grade 2.",
+    "Rival: Harbor Voices.",
+    "Year 1: Bronze, 238 to 210, won.",
+  ]
+}

@@ -15,3 +15,38 @@ test "a song is the test piece only once, so an easier one may follow it" {
   for _ in 0..4 { cup.begin_year(library) }
   expect cup.contests.map(contest => Int(contest.test_piece)) == [3, 1, 5, 2, 6]
 }
+
+// Judges this year as if the choir had beaten the mark by this margin, and begins the next.
+fn Cup.finish_by(edit self, margin: Int) {
+  total = @contest().mark_to_beat + margin
+  marks = Marks { test_piece: 100, independence: total / 2 - 50, own_choice: (total + 1) / 2 - 50 }
+  @verdicts.push(Verdict { year: @contests.size, contest: @contest(), marks })
+  @begin_year(library_of([1; 20]))
+}
+
+test "a win moves up, a loss by 30 moves down, and a beaten rival stays stronger" {
+  var cup = Cup.new(library_of([1; 20]))
+  years: List<(Int, Class, Int)> = [
+    (-30, :bronze, 210),
+    (0, :bronze, 210),
+    (1, :silver, 225),
+    (-29, :silver, 225),
+    (-30, :bronze, 215),
+    (1, :silver, 225),
+    (1, :gold, 240),
+    (1, :gold, 245),
+    (1, :gold, 250),
+    (-100, :silver, 230),
+  ]
+  for (margin, class, mark) in years {
+    cup.finish_by(margin)
+    expect cup.contest().class == class and cup.contest().mark_to_beat == mark
+  }
+}
+
+test "a year without an entry keeps the class and the mark" {
+  var cup = Cup.new(library_of([1; 20]))
+  cup.finish_by(1)
+  cup.begin_year(library_of([1; 20]))
+  expect cup.contest().class == :silver and cup.contest().mark_to_beat == 225
+}

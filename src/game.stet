@@ -7,7 +7,7 @@ import ./concerts {
   Concert, Nerves, PastConcert, appeal, keeps_the_rules, longest_program, no_nerves, perform,
   shortest_program,
 }
-import ./cup { Cup, late_withdrawal_cost }
+import ./cup { Cup, Verdict, late_withdrawal_cost, winner_reputation }
 import ./growth { News, accounts_for_everyone, keeps_nobody_too_long, pass_term, reuses_no_id }
 import ./music { Part }
 import ./practice { Practice, attends, known_after }
@@ -268,7 +268,7 @@ pub fn Game.obey(edit self, order: Order) {
   // The choir is entered just when the player says so, and no order changes what it's up against.
   claim @cup.is_entered
     == if succeeds and order is :enter | :withdraw { order is :enter } else { old @cup.is_entered }
-  claim @cup.contests == old @cup.contests
+  claim @cup.contests == old @cup.contests and @cup.verdicts == old @cup.verdicts
 
   // Only a withdrawal in summer costs any reputation.
   claim if succeeds and order is :withdraw and @term % 3 == 2 {
@@ -299,7 +299,7 @@ fn Game.is_cup_night(self) -> Bool { @cup.is_entered and is_cup_term(@term) }
 
 spec fn Game.faces_the_adjudicator(self) -> Bool { @cup.is_entered and @term % 3 == 2 }
 
-pub data Evening { concert: Concert, news: List<News> }
+pub data Evening { concert: Concert, verdict: Verdict?, news: List<News> }
 
 // Sings the program, and then moves on to the next term if there is one.
 pub fn Game.hold_concert(edit self) -> Evening {
@@ -374,13 +374,18 @@ pub fn Game.hold_concert(edit self) -> Evening {
   concert = Concert { term: @term, members: @choir.members, performances }
 
   @reputation = (3 * @reputation + concert.score() + 2) / 4
+  verdict = if @is_cup_night() { @cup.judge(concert) } else { none }
+  if verdict is some(judged) and judged.is_won() {
+    @reputation = adjusted(@reputation, winner_reputation)
+  }
+
   @past.push(PastConcert { term: @term, songs: @program, score: concert.score() })
   @program = []
-  if @term == term_count - 1 { return Evening { concert, news: [] } }
+  if @term == term_count - 1 { return Evening { concert, verdict, news: [] } }
 
   @term += 1
   news = @begin_term(concert)
-  Evening { concert, news }
+  Evening { concert, verdict, news }
 }
 
 fn Game.begin_term(edit self, last_concert: Concert) -> List<News> {

@@ -3,6 +3,7 @@ import unicode
 import ./calendar { is_cup_term, occasion, term_count, term_name }
 import ./choir { Member }
 import ./concerts { appeal, last_sung }
+import ./cup { Verdict }
 import ./game { Game }
 import ./growth { final_year }
 import ./music { Part, pitch_name }
@@ -33,10 +34,20 @@ pub fn cup_line(game: Game) -> Text {
   "Cup: {contest.class.title}, test piece {Int(contest.test_piece)}, {contest.mark_to_beat} to beat. {entry}."
 }
 
+fn result_line(verdict: Verdict) -> Text {
+  outcome = if verdict.is_won() { "won" } else { "lost" }
+  "Year {verdict.year}: {verdict.contest.class.title}, {verdict.marks.total()} to {verdict.contest.mark_to_beat}, {outcome}."
+}
+
 pub fn cup_sheet(game: Game) -> Text {
   contest = game.cup.contest()
   song = game.song(contest.test_piece)
-  "{cup_line(game)}\nTest piece: {song.title}, grade {song.grade}.\nRival: {contest.class.rival}."
+  lines: List<Text> = [
+    cup_line(game),
+    "Test piece: {song.title}, grade {song.grade}.",
+    "Rival: {contest.class.rival}.",
+  ]
+  (lines + game.cup.verdicts.map(verdict => result_line(verdict))).join("\n")
 }
 
 pub fn status(game: Game) -> Text {

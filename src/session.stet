@@ -75,7 +75,8 @@ fn carry_out(edit game: Game, command: Command) -> Text {
         "{chronicle.bulletin(game, evening.news)}\n\n{screens.status(game)}"
       }
 
-      "{review(evening.concert)}\n\n{afterward}"
+      judging = evening.verdict.map(verdict => "{chronicle.announcement(verdict)}\n\n") else ""
+      "{review(evening.concert)}\n\n{judging}{afterward}"
     }
     :quit => "You put down the baton."
   }
