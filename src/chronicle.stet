@@ -81,12 +81,18 @@ pub fn history(game: Game) -> Text {
   lines.map(line => copy line.trim_end()).join("\n")
 }
 
-table legacy(average_score: Int) -> Str {
-  70..=100 => "They name the hall after you."
-  58..=69  => "Other towns now send their children to your choir."
-  45..=57  => "You leave a sound choir, and the town is sorry to see you go."
-  30..=44  => "The committee thanks you, and gives you a clock."
-  else     => "The committee has already advertised the post."
+// Cups can take a final score past 100.
+table legacy(final_score: Int) -> Str {
+  70..    => "They name the hall after you."
+  58..=69 => "Other towns now send their children to your choir."
+  45..=57 => "You leave a sound choir, and the town is sorry to see you go."
+  30..=44 => "The committee thanks you, and gives you a clock."
+  else    => "The committee has already advertised the post."
+}
+
+fn reckoning(average: Int, points: Int) -> Text {
+  ending = "Final score: {average + points}. {legacy(average + points)}"
+  if points == 0 { ending } else { "Average {average}, plus {points} for cups.\n{ending}" }
 }
 
 pub fn farewell(game: Game) -> Text {
@@ -100,5 +106,5 @@ pub fn farewell(game: Game) -> Text {
   story.add(
     "Your finest night was {occasion(best.term).title} ({term_name(best.term)}), which scored {best.score}."
   )
-  "TEN YEARS ON\n{history(game)}\n\n{paragraph(story)}\n\nFinal score: {average}. {legacy(average)}"
+  "TEN YEARS ON\n{history(game)}\n\n{paragraph(story)}\n\n{reckoning(average, game.cup.points())}"
 }

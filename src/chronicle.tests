@@ -98,3 +98,12 @@ test "the last year's verdict says nothing of next year" {
   marks = Marks { test_piece: 90, independence: 90, own_choice }
   expect announcement(Verdict { year, contest, marks }).lines()[1..] == [sentence]
 }
+
+test "the ending goes by the average plus the cups, even past 100" {
+  expect reckoning(57, 0)
+    == "Final score: 57. You leave a sound choir, and the town is sorry to see you go."
+  expect reckoning(57, 1)
+    == "Average 57, plus 1 for cups.\nFinal score: 58. Other towns now send their children to your choir."
+  expect reckoning(80, 27)
+    == "Average 80, plus 27 for cups.\nFinal score: 107. They name the hall after you."
+}

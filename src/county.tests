@@ -137,3 +137,10 @@ test "a win moves the choir up, and its reputation draws better newcomers" {
     "Year 1: Bronze, 238 to 210, won.",
   ]
 }
+
+test "a cup from the first year counts in the final score" {
+  var game = Game.new(1)
+  reply = say(edit game, winning_year + "; program 1 2; concert".repeat(27))
+  average = game.past.sum(concert => concert.score) / 30
+  expect reply.contains(".\n\nAverage {average}, plus 1 for cups.\nFinal score: {average + 1}. ")
+}

@@ -9,10 +9,10 @@ pub const winner_reputation = 10
 pub const rival_rise = 5     // Added to a rival's mark each time that they're beaten.
 pub const heavy_defeat = 30  // Losing by this much costs a class.
 
-pub table Class | title: Str | top_grade: Grade | rival: Str          | first_mark: Int {
-  bronze        | "Bronze"   | 3                | "Millbrook Juniors" | 210
-  silver        | "Silver"   | 4                | "Harbor Voices"     | 225
-  gold          | "Gold"     | 5                | "Abbey Choristers"  | 240
+pub table Class | title: Str | top_grade: Grade | rival: Str          | first_mark: Int | points: Int {
+  bronze        | "Bronze"   | 3                | "Millbrook Juniors" | 210             | 1
+  silver        | "Silver"   | 4                | "Harbor Voices"     | 225             | 2
+  gold          | "Gold"     | 5                | "Abbey Choristers"  | 240             | 3
 }
 
 // What's announced in the autumn, and stands for the year.
@@ -50,6 +50,11 @@ pub fn Cup.new(library: [Song]) -> Cup {
 
 // This year's.
 pub fn Cup.contest(self) -> Contest { @contests[@contests.size - 1] }
+
+// What the cups that have been won add to the final score.
+pub fn Cup.points(self) -> Int {
+  @verdicts.sum(verdict => if verdict.is_won() { verdict.contest.class.points } else { 0 })
+}
 
 pub fn Cup.enter(edit self) { @is_entered = true }
 pub fn Cup.withdraw(edit self) { @is_entered = false }

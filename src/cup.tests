@@ -50,3 +50,11 @@ test "a year without an entry keeps the class and the mark" {
   cup.begin_year(library_of([1; 20]))
   expect cup.contest().class == :silver and cup.contest().mark_to_beat == 225
 }
+
+test "each cup that's won is worth its class's points" {
+  var cup = Cup.new(library_of([1; 20]))
+  for (margin, points) in [(0, 0), (1, 1), (1, 3), (1, 6), (1, 9), (-30, 9), (1, 11)] {
+    cup.finish_by(margin)
+    expect cup.points() == points
+  }
+}
