@@ -31,6 +31,30 @@ keeps your moves, and picks up where you left off when you run it again. Leave w
 
     echo >> moves; { grep -aviw quit moves; tee -a moves; } | tmp/main --seed 1
 
+## The County Cup
+| Class | Top grade | Rival | First mark to beat | Points |
+|-|-|-|-|-|
+| Bronze | 3 | Millbrook Juniors | 210 | 1 |
+| Silver | 4 | Harbor Voices | 225 | 2 |
+| Gold | 5 | Abbey Choristers | 240 | 3 |
+
+You start in Bronze. Each autumn, a song that has never been a test piece is set: the one with the
+highest grade that your class allows, and then the highest number. `cup` shows it, with your results.
+
+`enter` in autumn or spring, for that year alone, and your summer concert has to include the test
+piece. `withdraw` is free until summer, when it costs 5 reputation. Neither takes an hour.
+
+An adjudicator hears that concert, and adds up three marks, each rounded down. To see them in advance,
+without nerves, preview the test piece with another song.
+- **Test piece:** its singing.
+- **Independence:** the percentage of singers who held their own line, over its four passages. Copying
+  a neighbor doesn't count.
+- **Own choice:** the best of your other songs, as singing × (5 + grade) / 10.
+
+A total above the rival's mark wins, and a tie loses. A win moves you up a class, adds 10 reputation,
+and raises that rival's mark by 5 for good. Losing by 30 or more moves you down. Your final score is the
+average of your concerts, plus the points of every cup that you've won.
+
 ## What's proved
 In every passage of every concert:
 - Each note is within its singer's range on that night, and comes from the line that they're on.

@@ -144,3 +144,11 @@ test "a cup from the first year counts in the final score" {
   average = game.past.sum(concert => concert.score) / 30
   expect reply.contains(".\n\nAverage {average}, plus 1 for cups.\nFinal score: {average + 1}. ")
 }
+
+test "the help and the rules explain the contest" {
+  var game = Game.new(1)
+  expect say(edit game, "help").contains("\n  {each("cup", "enter", "withdraw")} ")
+  rules = say(edit game, "rules").replace("\n", " ")
+  expect rules.contains("Silver (top grade 4, Harbor Voices, first mark 225, 2 points)")
+  expect rules.contains("plus the points of every cup") and rules.contains("a tie loses")
+}

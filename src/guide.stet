@@ -1,11 +1,17 @@
 // The rules, as the player reads them.
 import ./concerts { mood_bonus, short_program_percent, stale_terms }
+import ./cup { Class, heavy_defeat, late_withdrawal_cost, rival_rise, winner_reputation }
 import ./game { hours_per_term, nerves }
 import ./growth { leaving_age, quitting_confidence }
 import ./practice { sectional_gain, together_gain }
-import ./prose { paragraph }
+import ./prose { listed, paragraph }
 
 pub fn rules() -> Text {
+  classes = Class.all.map(class => {
+    "{class.title} (top grade {class.top_grade}, {class.rival}, first mark {class.first_mark}, "
+      + "{class.points.with_noun("point", "points")})"
+  })
+
   topics: List<Text> = [
     "EACH TERM. Look at the songs, pick a program, and preview it. Assign parts and arrange the rows "
       + "as often as you like, spend your {hours_per_term} hours, and give the concert.",
@@ -23,11 +29,21 @@ pub fn rules() -> Text {
       + "appeal, which rises with the grade, gains "
       + "{mood_bonus} in the occasion's mood, and drops for {stale_terms} terms after it's sung. A "
       + "program of two songs gets {short_program_percent}% of its score. Your final score is the "
-      + "average of your concerts.",
+      + "average of your concerts, plus the points of every cup that you win.",
     "GROWING UP. Boys' voices break at thirteen or fourteen, and they stay on their old part until you "
       + "move them. Singers graduate in the summer once they're {leaving_age}. Holding a line builds "
       + "confidence and straying wears it down, and below {quitting_confidence} a child gives up. Good "
       + "concerts build a reputation, which brings more and better newcomers.",
+    "THE COUNTY CUP. The classes are {listed(classes)}. You start in Bronze. Each autumn, a song "
+      + "that's never been a test piece is set: the hardest that your class allows, and then the "
+      + "newest. Enter in autumn or spring, for that year alone, and your summer concert has to "
+      + "include it. Withdrawing is free until summer, when it costs {late_withdrawal_cost} reputation.",
+    "THE ADJUDICATOR adds up three marks: the test piece's singing, the percentage of singers who "
+      + "hold their own line in it without copying, and the best of your other songs, as singing "
+      + "times (5 + grade) / 10. Preview the test piece with another song to see them. A total above "
+      + "the rival's mark wins, and a tie loses. A win moves you up a class, adds {winner_reputation} "
+      + "reputation, and raises that rival's mark by {rival_rise} for good. Losing by {heavy_defeat} or more moves "
+      + "you down.",
   ]
   topics.map(topic => paragraph(topic)).join("\n\n")
 }
