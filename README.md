@@ -81,22 +81,38 @@ From term to term:
   graduated at 18 or more in the summer, or given up with a confidence below 15. Nobody who's due to
   leave for either reason stays on.
 - A newcomer starts with no practice, and the choir always has 12 to 19 singers.
-- Each term has one concert, there are at most thirty, and one is refused only if there's no program
-  or the game is over. It's recorded with its songs and score, and then the program is cleared. The
-  next term has one more song, in the mood of its occasion.
+- Each term has one concert, there are at most thirty, and one is refused only if there's no program,
+  the game is over, or an entered choir's summer program lacks the test piece. It's recorded with its
+  songs and score, and then the program is cleared. The next term has one more song, in the mood of its
+  occasion.
+
+Of the cup:
+- A concert is judged just if it's in summer and you're entered. The three marks come from that
+  concert's own singing, and win just if their total is above the year's mark.
+- No line that you type during a year changes its class, test piece or mark to beat. Each autumn
+  they're set by the rules above, and your entry lapses. No song is the test piece twice.
+- Only `enter` enters you. Withdrawing in summer costs 5 reputation, down to 0, and no other order
+  changes it. A win adds 10 after the concert's own change, up to 100.
+- No verdict is lost or changed, and the points are those of the cups that were won.
 
 ## Where the proofs stop
-They begin at an order that has been read, and end at the game's state and the record of a concert.
-They take as given a singer's range and strength, a line's difficulty, how well a voice carries within
-earshot, the draw of the nerves, and the arithmetic of marks, appeal and scores. They cover calls that
-return, so they don't show that the game never panics. Indexes and number ranges are checked at run
-time where they aren't proved.
+They begin at an order that has been read, and end at the game's state and the record of a concert. They
+take as given a singer's range and strength, a line's difficulty, how well a voice carries within
+earshot, the draw of the nerves, and the arithmetic of the Gazette's marks, appeal and scores. They
+cover calls that return, so they don't show that the game never panics. Indexes and number ranges are
+checked at run time where they aren't proved.
 
 ## What's only tested
 - **Reviews.** In whole games, every sentence and mark of the Gazette is compared with what a separate,
   plain reporter makes of the singing (src/gazette.tests).
 - **The holiday news.** In whole games, every item is compared with the choir before and after
   (src/holidays.tests).
+- **What's said of the cup.** In whole games, the status, `cup`, the verdict and the final score are
+  compared with a plain secretary's books, which take each song's singing from the Gazette
+  (src/secretary.tests). The preview's marks, and that a win counts before newcomers join, are tested
+  by examples (src/county.tests).
+- **Never entering.** test/replay.sh checks that three whole games print what they did before there was
+  a cup, apart from the lines on it.
 - **Resuming.** test/resume.sh runs the command above over several sittings, with stray keys.
 - **Typed lines.** In whole games of random orders, the parts, places, practice, hours and program are
   compared with a diary that's kept by name, as are the singers' sheets and the news of who has left and

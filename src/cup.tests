@@ -12,7 +12,7 @@ test "the test piece is the hardest song that the class allows, and then the new
 test "a song is the test piece only once, so an easier one may follow it" {
   library = library_of([3, 2, 3, 4, 2, 1])
   var cup = Cup.new(library)
-  for _ in 0..4 { cup.begin_year(library) }
+  for _ in 0..4 { cup.begin_year(none, library) }
   expect cup.contests.map(contest => Int(contest.test_piece)) == [3, 1, 5, 2, 6]
 }
 
@@ -21,7 +21,7 @@ fn Cup.finish_by(edit self, margin: Int) {
   total = @contest().mark_to_beat + margin
   marks = Marks { test_piece: 100, independence: total / 2 - 50, own_choice: (total + 1) / 2 - 50 }
   @verdicts.push(Verdict { year: @contests.size, contest: @contest(), marks })
-  @begin_year(library_of([1; 20]))
+  @begin_year(@verdicts.last(), library_of([1; 20]))
 }
 
 test "a win moves up, a loss by 30 moves down, and a beaten rival stays stronger" {
@@ -47,7 +47,7 @@ test "a win moves up, a loss by 30 moves down, and a beaten rival stays stronger
 test "a year without an entry keeps the class and the mark" {
   var cup = Cup.new(library_of([1; 20]))
   cup.finish_by(1)
-  cup.begin_year(library_of([1; 20]))
+  cup.begin_year(none, library_of([1; 20]))
   expect cup.contest().class == :silver and cup.contest().mark_to_beat == 225
 }
 

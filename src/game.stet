@@ -1,5 +1,6 @@
 // The state of a game, and the orders that change it.
 import random { Rng }
+import ./adjudicator { are_earned }
 import ./calendar { Term, is_cup_term, occasion, season, term_count, year }
 import ./choir { Choir, SingerId, has_same_parts, is_assigned }
 import ./composer { compose, new_title }
@@ -7,7 +8,10 @@ import ./concerts {
   Concert, Nerves, PastConcert, appeal, keeps_the_rules, longest_program, no_nerves, perform,
   shortest_program,
 }
-import ./cup { Cup, Verdict, late_withdrawal_cost, winner_reputation }
+import ./cup {
+  Cup, Verdict, beats_the_mark, is_first_year, is_next_year, late_withdrawal_cost,
+  winner_reputation,
+}
 import ./growth { News, accounts_for_everyone, keeps_nobody_too_long, pass_term, reuses_no_id }
 import ./music { Part }
 import ./practice { Practice, attends, known_after }
@@ -90,6 +94,7 @@ fn concert_nerves(seed: u64, term: Term, singers: Size) -> List<Nerves> {
 
 pub fn Game.new(seed: u64) -> Game {
   claim result.seed == seed and result.past.is_empty() and result.hours_left == 6
+  claim is_first_year(result.cup, result.library)
   claim every singer: SingerId, song: SongId, part: Part {
     result.practice.of(singer, song, part) == 0
   }
@@ -102,6 +107,9 @@ pub fn Game.new(seed: u64) -> Game {
 }
 
 fn add_song(edit library: List<Song>, mood: Mood, grade: Grade, edit rng: Rng) {
+  claim library.size == old library.size + 1 and (old library).is_prefix_of(library)
+  claim Int(library[library.size - 1].id) == library.size and library[library.size - 1].mood == mood
+
   title = new_title(mood, library, edit rng)
   library.push(compose(SongId(library.size + 1), title, mood, grade, edit rng))
 }
@@ -358,6 +366,36 @@ pub fn Game.hold_concert(edit self) -> Evening {
     keeps_nobody_too_long(old @choir.admitted, @choir.members, old @term)
   }
 
+  // The adjudicator hears just an entered choir's summer concert, and judges that very singing
+  // against the contest that was announced. No earlier verdict is lost or changed.
+  claim if succeeds {
+    (result.verdict is not none) == (old self).faces_the_adjudicator()
+  }
+
+  claim if succeeds {
+    if result.verdict is some(verdict) {
+      verdict.year == old @term / 3 + 1
+        and verdict.contest == (old @cup).contest()
+        and are_earned(verdict.marks, result.concert.performances, verdict.contest.test_piece)
+        and @cup.verdicts == old @cup.verdicts + [verdict]
+    } else {
+      @cup.verdicts == old @cup.verdicts
+    }
+  }
+
+  // A win adds to the reputation after the concert's own change, and nothing else does.
+  claim if succeeds {
+    bonus = if result.verdict is some(verdict) and beats_the_mark(verdict) { 10 } else { 0 }
+    @reputation == min((3 * old @reputation + result.concert.score() + 2) / 4 + bonus, 100)
+  }
+
+  // The contest and the entry stand until a new year begins.
+  claim if succeeds and old @term % 3 == 2 and old @term < 29 {
+    is_next_year(@cup, old @cup.contests, result.verdict, @library)
+  } else {
+    @cup.contests == old @cup.contests and @cup.is_entered == old @cup.is_entered
+  }
+
   claim if succeeds { @program.is_empty() }
   claim @seed == old @seed
 
@@ -384,11 +422,12 @@ pub fn Game.hold_concert(edit self) -> Evening {
   if @term == term_count - 1 { return Evening { concert, verdict, news: [] } }
 
   @term += 1
-  news = @begin_term(concert)
+  news = @begin_term(concert, verdict)
   Evening { concert, verdict, news }
 }
 
-fn Game.begin_term(edit self, last_concert: Concert) -> List<News> {
+fn Game.begin_term(edit self, last_concert: Concert, verdict: Verdict?) -> List<News> {
+  proved require if verdict is some(judged) { judged.contest == @cup.contest() }
   proved require identical(@choir.members, last_concert.members)
   claim accounts_for_everyone(last_concert.members, @choir.members, result, last_concert.term)
   claim reuses_no_id(last_concert.members, old @choir.admitted, @choir.members)
@@ -396,6 +435,12 @@ fn Game.begin_term(edit self, last_concert: Concert) -> List<News> {
   claim @hours_left == 6
   claim @library.size == old @library.size + 1 and (old @library).is_prefix_of(@library)
   claim @library[@library.size - 1].mood == occasion(@term).mood
+  claim @cup.verdicts == old @cup.verdicts
+  claim if @term % 3 == 0 {
+    is_next_year(@cup, old @cup.contests, verdict, @library)
+  } else {
+    @cup == old @cup
+  }
 
   var children = dice(@seed, @term, :children), music = dice(@seed, @term, :music)
   @hours_left = hours_per_term
@@ -403,7 +448,7 @@ fn Game.begin_term(edit self, last_concert: Concert) -> List<News> {
   // Each term brings a song for its occasion, and they get harder over the years.
   grade = music.between(2 + year(@term) / 6, min(3 + year(@term) / 3, 5))
   add_song(edit @library, occasion(@term).mood, grade, edit music)
-  if season(@term) is :autumn { @cup.begin_year(@library) }
+  if season(@term) is :autumn { @cup.begin_year(verdict, @library) }
 
   former_names = @leavers.map(leaver => leaver.singer.name)
   news = pass_term(edit @choir, last_concert, @reputation, former_names, edit children)

@@ -134,6 +134,7 @@ pub fn pass_term(
   claim accounts_for_everyone(concert.members, choir.members, result, concert.term)
   claim reuses_no_id(concert.members, old choir.admitted, choir.members)
   claim keeps_nobody_too_long(old choir.admitted, choir.members, concert.term)
+  claim choir.admitted >= old choir.admitted
 
   // However badly it goes, there's a choir for the next concert.
   claim 12 <= choir.members.size <= max(19, old choir.members.size)

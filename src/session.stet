@@ -88,6 +88,12 @@ pub fn respond(edit game: Game, line: Str) -> Reply? {
   claim game.past.size == old game.past.size + 1
     or (game.past == old game.past and 0 <= old game.hours_left - game.hours_left <= 1)
 
+  // Nothing that the player types during a year changes its class, test piece or mark to beat.
+  claim if game.term / 3 == old game.term / 3 { game.cup.contest() == (old game.cup).contest() }
+
+  // A choir that isn't entered is never judged.
+  claim old game.cup.is_entered or game.cup.verdicts == old game.cup.verdicts
+
   // The line that ends the tenth year is the last.
   claim if game.past.size == 30 and old game.past.size < 30 {
     result is some(reply) and reply.is_last
