@@ -1,6 +1,8 @@
 # Notes
 
 ## Open questions
+- Was the blank line after the welcome and each reply meant to go? The cup's ticket doesn't mention it,
+  but none of its six cases has one, so the game no longer prints it. It was in `play`, in src/main.stet.
 - What should `enter` answer in summer, to a choir that's already entered? Both refusals are true then.
   It says "You're already entered.", since "Entries are closed." could sound as if the entry had lapsed.
 

@@ -110,9 +110,9 @@ checked at run time where they aren't proved.
 - **What's said of the cup.** In whole games, the status, `cup`, the verdict and the final score are
   compared with a plain secretary's books, which take each song's singing from the Gazette
   (src/secretary.tests). The preview's marks, and that a win counts before newcomers join, are tested
-  by examples (src/county.tests).
+  by examples (src/county.tests). test/cup.sh checks the whole output of six short games.
 - **Never entering.** test/replay.sh checks that three whole games print what they did before there was
-  a cup, apart from the lines on it.
+  a cup, apart from the lines on it and the blank line that used to follow each reply.
 - **Resuming.** test/resume.sh runs the command above over several sittings, with stray keys.
 - **Typed lines.** In whole games of random orders, the parts, places, practice, hours and program are
   compared with a diary that's kept by name, as are the singers' sheets and the news of who has left and
