@@ -152,6 +152,7 @@ pub fn pass_term(
         or (any item in news { has_left(concert.members[done].singer, item, concert.term) })
     }
 
+    // Nobody who has been kept so far is due to leave.
     invariant every done in at..choir.members.size {
       may_stay(choir.members[done].singer, concert.term)
     }
@@ -174,6 +175,7 @@ pub fn pass_term(
   }
 
   while choir.members.size < wanted_size(is_new_year, reputation) {
+    // A newcomer undoes nothing that the loop above established.
     invariant accounts_for_everyone(concert.members, choir.members, news, concert.term)
     invariant reuses_no_id(concert.members, old choir.admitted, choir.members)
     invariant keeps_nobody_too_long(old choir.admitted, choir.members, concert.term)
