@@ -1,10 +1,10 @@
 # Notes
 
 ## Open questions
-- Was the blank line after the welcome and each reply meant to go? The cup's ticket doesn't mention it,
-  but none of its six cases has one, so the game no longer prints it. It was in `play`, in src/main.stet.
-- What should `enter` answer in summer, to a choir that's already entered? Both refusals are true then.
-  It says "You're already entered.", since "Entries are closed." could sound as if the entry had lapsed.
+- Who gets the place when a newcomer is standing on someone's chalk mark? `restore` is meant to send
+  that singer back and also to leave the newcomer where they are, but nobody may share a place (rule 4).
+  The singer with the mark gets it, and the two swap, as they do for `stand`. If that puts the newcomer
+  on another singer's mark, they swap again. A newcomer who's in nobody's way never moves.
 
 ## Rules that must always hold
 1. No singer produces a note outside their current range.
@@ -20,6 +20,9 @@
    included, beats the announced mark.
 9. Nothing that I do during a year changes its class, test piece or mark to beat.
 10. If I never enter, the cup changes no singer, song or score, so my kept moves still replay.
+11. If nobody has joined or left since I chalked, `restore` gives exactly the places that I chalked,
+    whatever I've done in between.
+12. Chalking and restoring change nobody's parts or practice, and leave my program and hours alone.
 
 ## Other rules
 The `rules` command gives the player the main numbers.
@@ -34,6 +37,8 @@ The `rules` command gives the player the main numbers.
   sounded at least half of it. For high or low notes, they also have to reach the furthest as written.
 - A part that's assigned for one song stays until that singer is given a part for every song.
 - Moving to a place that's taken swaps the two singers.
+- A chalk mark belongs to one child, so a newcomer with a leaver's name doesn't get theirs. Once
+  everyone with a mark has left, `restore` moves nobody and still prints the rows.
 - Any song in the library can be rehearsed, in the program or not. Unused hours are lost, and an
   hour that would teach nothing is refused. Singing a concert adds no practice, and practice never fades.
 - The program is cleared after each concert. Parts and places stay.
@@ -46,8 +51,11 @@ The `rules` command gives the player the main numbers.
   other order affects them.
 - When a voice changes, the news suggests another part only if it would fit better, and never for a wobble.
 - Nobody graduates after the last concert, so year 10's leavers count as still in the rows.
+- In summer, `enter` tells an entered choir "You're already entered.", and not that entries are closed.
 - `withdraw` is refused, and so is free, when I'm not entered. A year that I withdraw from isn't judged.
 - A song that has been a test piece is never set again, even if I didn't enter that year.
+- An early Silver test piece may be an easy one, if no harder song has arrived yet.
 - A preview's adjudicator hears all the songs that it names, even more than three. Naming the test
   piece twice doesn't make it my own choice.
 - A final score can pass 100, and then gets the best ending.
+- A blank line follows the welcome and each reply, the last one included.
