@@ -112,7 +112,7 @@ checked at run time where they aren't proved.
   (src/secretary.tests). The preview's marks, and that a win counts before newcomers join, are tested
   by examples (src/county.tests). test/cup.sh checks the whole output of six short games.
 - **Never entering.** test/replay.sh checks that three whole games print what they did before there was
-  a cup, apart from the lines on it and the blank line that used to follow each reply.
+  a cup, apart from the lines on it.
 - **Resuming.** test/resume.sh runs the command above over several sittings, with stray keys.
 - **Typed lines.** In whole games of random orders, the parts, places, practice, hours and program are
   compared with a diary that's kept by name, as are the singers' sheets and the news of who has left and

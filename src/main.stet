@@ -13,10 +13,10 @@ Options is cli.Cli { seed as "--seed N" }
 
 fn play(seed: u64) {
   var game = Game.new(seed), input = io.stdin()
-  Console.print(session.welcome(game))
+  Console.print(session.welcome(game) + "\n")
   while input.read_line() is some(line) {
     reply = session.respond(edit game, line.utf8_lossy()) else continue
-    Console.print(reply.text)
+    Console.print(reply.text + "\n")
     if reply.is_last { return }
   }
 }

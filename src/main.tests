@@ -6,7 +6,7 @@ fn with_game(scene: fn()) { scenarios.run(main, autostart: false, scene) }
 test "the game stops at quit, or at the end of the input" with scenarios {
   with_game(() => {
     quitting = run_command("--seed 1", input: "roster\nquit\nsongs\n")
-    expect quitting.exit_code == 0 and quitting.stdout.ends_with("You put down the baton.\n")
+    expect quitting.exit_code == 0 and quitting.stdout.ends_with("You put down the baton.\n\n")
     ending = run_command("--seed 1", input: "roster\nsongs")
     expect ending.exit_code == 0 and ending.stdout.contains("Letter from the Millpond")
   })

@@ -16,8 +16,7 @@ expect_sum() {
   test "$sum" = "$2" || { echo "the game of seed $1 has changed"; exit 1; }
 }
 
-# These are the checksums of all that the last program without a cup printed, less the blank line
-# that it put after the welcome and each reply.
-expect_sum 1 '3953249696 311964'
-expect_sum 2 '189795754 308648'
-expect_sum 7 '1667144791 308526'
+# These are the checksums of all that the last program without a cup printed.
+expect_sum 1 '1793244838 312205'
+expect_sum 2 '1912489472 308889'
+expect_sum 7 '3268374013 308767'
