@@ -31,6 +31,14 @@ keeps your moves, and picks up where you left off when you run it again. Leave w
 
     echo >> moves; { grep -aviw quit moves; tee -a moves; } | tmp/main --seed 1
 
+## Chalk marks
+`chalk` marks where every singer stands, and replaces any earlier marks. Try other rows, and if they're
+worse, `restore` sends everyone who has a mark back to it. The marks last through concerts and holidays
+until the next `chalk`, and neither command takes an hour.
+
+Those who have left are skipped. Those who have joined since stay where they are, unless they're on the
+mark of someone who's still in the choir. Then the two swap, as they would for `stand`.
+
 ## The County Cup
 | Class | Top grade | Rival | First mark to beat | Points |
 |-|-|-|-|-|

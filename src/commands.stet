@@ -33,6 +33,8 @@ table Verb | usage: Str                   | purpose: Str {
   assign   | "assign NAME... PART [in N]" | "give singers a part, in every song or in one"
   stand    | "stand NAME... PLACE"        | "line singers up, from a place such as B3"
   swap     | "swap NAME NAME"             | "have two singers change places"
+  chalk    | "chalk"                      | "mark everyone's place, replacing earlier marks"
+  restore  | "restore"                    | "send singers back to their chalk marks"
   rehearse | "rehearse N [PART]"          | "an hour with everyone, or with one section"
   coach    | "coach NAME"                 | "an hour on one singer's ear and confidence"
   preview  | "preview [N...]"             | "see how the program would go; it's free"
@@ -110,6 +112,8 @@ pub fn parse(game: Game, line: Str) -> Command? {
     (:swap, [one, other]) => {
       :order(:stand([read_singer(game, one)], game.choir.members[read_singer(game, other)].place))
     }
+    (:chalk, []) => :order(:chalk)
+    (:restore, []) => :order(:restore)
     (:rehearse, [number]) => :order(:rehearse(read_song(game, number), none))
     (:rehearse, [number, part]) => :order(:rehearse(read_song(game, number), read_part(part)))
     (:coach, [name]) => :order(:coach(read_singer(game, name)))

@@ -2,6 +2,7 @@
 import random { Rng }
 import ./adjudicator { are_earned }
 import ./calendar { Term, is_cup_term, occasion, season, term_count, year }
+import ./chalk { Chalk }
 import ./choir { Choir, SingerId, has_same_parts, is_assigned }
 import ./composer { compose, new_title }
 import ./concerts {
@@ -46,6 +47,7 @@ pub type Game {
   pub readonly hours_left: Hours = hours_per_term,
   pub readonly reputation: Percent = 30,
   pub readonly choir: Choir,
+  pub readonly chalk: Chalk? = none,
   pub readonly library: List<Song>,  // Song n is at n - 1.
   pub readonly program: List<SongId> = [],
   pub readonly practice: Practice = Practice.new(),
@@ -123,6 +125,8 @@ pub type Order =
   | program(List<SongId>)
   | assign(singers: List<Size>, part: Part, song: SongId?)  // With no song, it's for all of them.
   | stand(singers: List<Size>, first: Place)  // They go side by side, from that place to the right.
+  | chalk  // Marks where everyone stands.
+  | restore  // Sends them back to their marks.
   | rehearse(song: SongId, section: Part?)  // With no section, it's for everyone.
   | coach(singer: Size)
   | enter  // For this year's cup.
@@ -135,6 +139,7 @@ pub table Refusal  | message: Str {
   repeated_song    | "A song can be in the program only once."
   repeated_singer  | "A singer can stand in only one place."
   row_too_short    | "They'd run off the end of the row."
+  not_chalked      | "Chalk the places first."
   no_hours         | "This term's rehearsal hours are all gone."
   empty_section    | "Nobody has that part in that song."
   nothing_to_learn | "There's nothing left to learn there, so keep the hour."
@@ -159,6 +164,8 @@ fn Game.refusal(self, order: Order) -> Refusal? {
       if Set.of(singers).size < singers.size { return :repeated_singer }
       if first.column + singers.size > places_per_row { return :row_too_short }
     }
+    :chalk => {}
+    :restore => if @chalk is none { return :not_chalked }
     :rehearse(song, section) => {
       attending = @choir.members.filter(member => attends(member, song, section))
       if attending.is_empty() { return :empty_section }
@@ -188,6 +195,8 @@ spec fn Game.allows(self, order: Order) -> Bool {
     :stand(singers, first) => first.column + singers.size <= 7 and every a in 0..singers.size {
       every b in 0..a { singers[a] != singers[b] }
     }
+    :chalk => true
+    :restore => @chalk is not none
     :rehearse(song, section) => @hours_left > 0 and any member in @choir.members {
       known = @practice.of(member.id, song, member.part(song))
       known_after(known, member.part(song), section) > known
@@ -293,6 +302,8 @@ pub fn Game.obey(edit self, order: Order) {
     :stand(singers, first) => for step, at in singers {
       @choir.stand(at, Place { ..first, column: first.column + step })
     }
+    :chalk => @chalk = Chalk.new(@choir)
+    :restore => if @chalk is some(chalk) { chalk.restore(edit @choir) }
     :rehearse(song, section) => @practice.rehearse(@choir.members, song, section)
     :coach(at) => @choir.update(at, @choir.members[at].singer.coached())
     :enter => @cup.enter()

@@ -29,7 +29,8 @@ fn confirmation(game: Game, order: Order) -> Text {
       scope = if song is some(id) { game.song(id).title } else { "every song" }
       paragraph("{names} will sing {part.name} in {scope}.")
     }
-    :stand(_, _) => screens.rows(game)
+    :stand(_, _) | :restore => screens.rows(game)
+    :chalk => "Everyone's place is chalked."
     :rehearse(id, section) => {
       song = game.song(id)
       who = if section is some(part) { "The {part.section} spend" } else { "The choir spends" }
