@@ -8,6 +8,7 @@ import ./songs { SongId }
 
 data Child {
   place: Text,
+  mark: Text? = none,
   section: Part,
   exceptions: Map<Int, Part> = Map(),  // By song.
   known: Map<(Int, Part), Int> = Map(),
@@ -26,6 +27,21 @@ fn Diary.put(edit self, name: Text, place: Text) {
   }
 
   @children[name].place = place
+}
+
+// Everyone with a mark goes to it. A newcomer who's on one takes the place that its owner left, and
+// so on until they're on nobody's.
+fn Diary.restore(edit self) {
+  before = @children.values()
+  for _, edit child in @children {
+    if child.mark is some(mark) {
+      child.place = mark
+    } else {
+      while before.first_where(other => other.mark == child.place) is some(owner) {
+        child.place = owner.place
+      }
+    }
+  }
 }
 
 fn Diary.rehearse(edit self, song: Int, section: Part?) {
@@ -50,7 +66,7 @@ fn Diary.any_order(edit self, game: Game, edit rng: Rng) -> Text {
   // With only a few songs in use, orders often meet in the same one.
   songs = [1, 2, game.library.size - 1, game.library.size]
   song = songs[rng.below(4)]
-  match rng.below(8) {
+  match rng.below(9) {
     0 => {
       program = List.filled_by(rng.between(1, 4), _ => songs[rng.below(4)])
       if 2 <= program.size <= 3 and Set.of(program).size == program.size { @program = program }
@@ -88,6 +104,14 @@ fn Diary.any_order(edit self, game: Game, edit rng: Rng) -> Text {
     6 => {
       @rehearse(song, part)
       "rehearse {song} {word}"
+    }
+    // Chalking is rare, so that the marks often outlast some of the singers.
+    7 => if rng.below(6) == 0 {
+      for _, edit child in @children { child.mark = child.place }
+      "chalk"
+    } else {
+      @restore()
+      "restore"
     }
     else => {
       singer = game.choir.members[game.choir.find(one) else panic("they're in the choir")].singer

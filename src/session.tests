@@ -157,6 +157,8 @@ fn any_line(game: Game, edit rng: random.Rng) -> Text {
     "assign {name} {part} in {song}",
     "stand {name} {other} {["a", "b", "c"][rng.below(3)]}{rng.between(1, 7)}",
     "swap {name} {other}",
+    "chalk",
+    "restore",
     "rehearse {song}",
     "rehearse {song} {part}",
     "coach {name}",

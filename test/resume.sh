@@ -30,8 +30,9 @@ for code in $(seq 0 255); do
 done
 
 # Every kind of order is kept: a game that's left after each line is the game played in one go.
-set -- 'program 1 6 9' 'assign Luca alto' 'assign Kit, Seth s in 6' 'stand Kit B3' 'swap Ivo Wilf' \
-  'rehearse 9' 'rehearse 1 alto' 'coach Esme' 'enter' 'concert' 'withdraw' 'roster'
+set -- 'program 1 6 9' 'assign Luca alto' 'assign Kit, Seth s in 6' 'stand Kit B3' 'chalk' \
+  'swap Ivo Wilf' 'rehearse 9' 'rehearse 1 alto' 'coach Esme' 'enter' 'concert' 'withdraw' 'restore' \
+  'roster'
 rm moves
 for line in "$@"; do sit "$line" > /dev/null; done
 sit '' > resumed
