@@ -84,6 +84,15 @@ Of every order:
   where they're told to, others move only to make room, and no two share a place. So a lesson changes
   nobody's parts or place.
 
+Of the chalk marks:
+- `chalk` gives every singer a mark where they stand, and leaves no other marks. No other order, concert
+  or holiday changes them, and a newcomer has none.
+- `restore` puts everyone who has a mark on it. So if nobody has joined or left, it gives exactly the
+  places that you chalked, whatever you did in between.
+- A newcomer moves only if they were on the mark of someone who's still in the choir. Which free place
+  they then get is only tested.
+- Neither command changes anyone's parts or practice, or your program or hours.
+
 From term to term:
 - Each singer either stays, a term older and with the same place and parts, or is in the news as having
   graduated at 18 or more in the summer, or given up with a confidence below 15. Nobody who's due to
@@ -119,12 +128,14 @@ checked at run time where they aren't proved.
   compared with a plain secretary's books, which take each song's singing from the Gazette
   (src/secretary.tests). The preview's marks, and that a win counts before newcomers join, are tested
   by examples (src/county.tests). test/cup.sh checks the whole output of six short games.
+- **What's said of the chalk marks,** by examples (src/chalk.tests). test/chalk.sh checks the whole
+  output of five short games.
 - **Never entering.** test/replay.sh checks that three whole games print what they did before there was
   a cup, apart from the lines on it.
 - **Resuming.** test/resume.sh runs the command above over several sittings, with stray keys.
-- **Typed lines.** In whole games of random orders, the parts, places, practice, hours and program are
-  compared with a diary that's kept by name, as are the singers' sheets and the news of who has left and
-  joined (src/diary.tests).
+- **Typed lines.** In whole games of random orders, `chalk` and `restore` among them, the parts, places,
+  practice, hours and program are compared with a diary that's kept by name, as are the singers' sheets
+  and the news of who has left and joined (src/diary.tests).
 - **Reaching the end.** Games of random lines reach their thirtieth concert and replay the same, and
   test/play.sh plays one through the built program.
 - **Balance.** Scripted directors check that parts, rows and rehearsal each matter.

@@ -67,6 +67,10 @@ pub type Game {
   claim every singer: SingerId, song: SongId, part: Part {
     Int(singer) < @choir.admitted or @practice.of(singer, song, part) == 0
   }
+  // Nor is there a chalk mark waiting for them.
+  claim if @chalk is some(chalk) {
+    every singer: SingerId { Int(singer) < @choir.admitted or chalk.mark(singer) is none }
+  }
 
 spec fn is_a_program(songs: [SongId]) -> Bool {
   2 <= songs.size <= 3 and every a in 0..songs.size {
@@ -97,6 +101,7 @@ fn concert_nerves(seed: u64, term: Term, singers: Size) -> List<Nerves> {
 pub fn Game.new(seed: u64) -> Game {
   claim result.seed == seed and result.past.is_empty() and result.hours_left == 6
   claim is_first_year(result.cup, result.library)
+  claim result.chalk is none
   claim every singer: SingerId, song: SongId, part: Part {
     result.practice.of(singer, song, part) == 0
   }
@@ -263,17 +268,30 @@ pub fn Game.obey(edit self, order: Order) {
     }
   }
 
-  // Singers stand where they're told to, and anyone else moves only to make room for them.
+  // Singers stand where they're told to, and anyone else moves only to make room for them. Who
+  // moves for `restore` is claimed below.
   claim if succeeds and order is :stand(singers, first) {
     every step, at in singers { is_along(first, step, @choir.members[at].place) }
   }
 
   claim every at, before in old @choir.members {
     @choir.members[at].place == before.place
+      or order is :restore
       or (order is :stand(singers, first)
         and (singers.has(at)
           or (before.place.row == first.row
             and 0 <= before.place.column - first.column < singers.size)))
+  }
+
+  // The marks are where everyone stood at the last `chalk`, and `restore` sends them back there.
+  claim if succeeds and order is :chalk {
+    @chalk is some(chalk) and chalk.shows(old @choir.members)
+  } else {
+    identical(@chalk, old @chalk)
+  }
+
+  claim if succeeds and order is :restore {
+    @chalk is some(chalk) and chalk.is_restored(old @choir.members, @choir.members)
   }
 
   // The program is the last one that the player picked, and no order touches the library or the
@@ -328,7 +346,7 @@ pub fn Game.hold_concert(edit self) -> Evening {
       or ((old self).faces_the_adjudicator()
         and not (old @program).has((old @cup).contest().test_piece)))
   claim if fails { identical(self, old self) } else { @past.size == old @past.size + 1 }
-  claim identical(@practice, old @practice)
+  claim identical(@practice, old @practice) and identical(@chalk, old @chalk)
 
   // The concert is sung by the choir as it stood that night, before anyone grew.
   claim if succeeds {
