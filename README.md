@@ -68,56 +68,56 @@ In every passage of every concert:
 - Each note is within its singer's range on that night, and comes from the line that they're on.
 - Who holds their line is settled by the singer, the line, their nerves and their own practice of
   that part of that song. Practice of any other part, song or singer counts for nothing.
-- Everyone else copies the loudest singer who's holding a line in the eight places around them, and
-  is lost just if there's none. So nobody is pulled onto another part from out of earshot.
+- Everyone else copies the loudest singer who's holding a line in the eight places around them. If
+  there's none, they're lost. So nobody is pulled onto another part from out of earshot.
 - The songs are those of the program, in its order, as they're written in the library.
 - The nerves depend only on the seed, the term, the size of the choir and the song's position in the
   program. A preview sings by the same rules, without them.
 
-Of every order:
-- It's obeyed just if the rules allow it, and one that's refused changes nothing. Each rehearsal or
-  lesson takes one of the term's six hours, and no other order takes any. Looking at a screen or a
-  preview changes nothing.
-- A rehearsal adds 15, or 40 for one section, up to 100, to what each singer who attends knew of the
-  part that they have in that song. No other order or concert changes practice.
-- Parts change only for those who are assigned one, and only in the songs that it's for. Singers stand
-  where they're told to, others move only to make room, and no two share a place. So a lesson changes
-  nobody's parts or place.
+Of every order, which is any command that changes the game, other than `concert`:
+- It's obeyed if the rules allow it. Otherwise it's refused, and changes nothing. Looking at a screen or
+  a preview changes nothing either.
+- Each rehearsal or lesson takes one of the term's six hours, and no other order takes any.
+- A rehearsal teaches each singer who attends 15% more of their own part in that song, or 40% if it's for
+  one section, up to 100%. No other order or concert changes practice.
+- Parts change only for those who are assigned one, and only in the songs that it's for.
+- Singers stand where they're told to, others move only to make room, and no two share a place.
 
 Of the chalk marks:
 - `chalk` gives every singer a mark where they stand, and leaves no other marks. No other order, concert
   or holiday changes them, and a newcomer has none.
 - `restore` puts everyone who has a mark on it. So if nobody has joined or left, it gives exactly the
   places that you chalked, whatever you did in between.
-- A newcomer moves only if they were on the mark of someone who's still in the choir. Which free place
-  they then get is only tested.
+- A newcomer moves only if they were on the mark of someone who's still in the choir.
 - Neither command changes anyone's parts or practice, or your program or hours.
 
 From term to term:
-- Each singer either stays, a term older and with the same place and parts, or is in the news as having
-  graduated at 18 or more in the summer, or given up with a confidence below 15. Nobody who's due to
-  leave for either reason stays on.
+- A singer graduates if they're 18 or more at the end of a summer, and gives up if their confidence is
+  below 15. Either is in the news. Everyone else stays, a term older and with the same place and parts.
 - A newcomer starts with no practice, and the choir always has 12 to 19 singers.
-- Each term has one concert, there are at most thirty, and one is refused only if there's no program,
-  the game is over, or an entered choir's summer program lacks the test piece. It's recorded with its
-  songs and score, and then the program is cleared. The next term has one more song, in the mood of its
-  occasion.
+- Each term has one concert, and there are at most thirty. `concert` is refused only if there's no
+  program, the game is over, or you're entered for the cup and your summer program lacks the test piece.
+- A concert is recorded with its songs and score, and then the program is cleared. The next term adds a
+  song to the library, in the mood of its occasion.
 
 Of the cup:
-- A concert is judged just if it's in summer and you're entered. The three marks come from that
-  concert's own singing, and win just if their total is above the year's mark.
+- If you're entered, your summer concert is judged. No other concert is. The three marks come from that
+  concert's own singing. You win if their total is above the year's mark, and otherwise you lose.
 - No line that you type during a year changes its class, test piece or mark to beat. Each autumn
   they're set by the rules above, and your entry lapses. No song is the test piece twice.
 - Only `enter` enters you. Withdrawing in summer costs 5 reputation, down to 0, and no other order
-  changes it. A win adds 10 after the concert's own change, up to 100.
+  changes your reputation. A win adds 10 after the concert's own change, up to 100.
 - No verdict is lost or changed, and the points are those of the cups that were won.
 
 ## Where the proofs stop
-They begin at an order that has been read, and end at the game's state and the record of a concert. They
-take as given a singer's range and strength, a line's difficulty, how well a voice carries within
-earshot, the draw of the nerves, and the arithmetic of the Gazette's marks, appeal and scores. They
-cover calls that return, so they don't show that the game never panics. Indexes and number ranges are
-checked at run time where they aren't proved.
+- They're about what happens inside the game. Turning your line into the right order, passing it on, and
+  all that's printed are only tested.
+- Which place a singer gets when they're moved to make room is only tested. That goes for the second
+  singer in a `swap`, and for a newcomer who's on someone's mark.
+- They take as given a singer's range, strength and confidence, a line's difficulty, how well a voice
+  carries within earshot, the draw of the nerves, and how singing, appeal and scores are worked out.
+- They don't show that the game never crashes. Indexes and number ranges are checked at run time where
+  they aren't proved.
 
 ## What's only tested
 - **Reviews.** In whole games, every sentence and mark of the Gazette is compared with what a separate,
