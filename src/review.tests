@@ -43,10 +43,36 @@ test "a passage's review says how each section met its difficulty" {
 }
 
 test "a review tells of notes that were out of reach, and of total silence" {
-  expect opening(sample_choir([("Ada", :soprano, 90, "A1"), ("Dan", :bass, 20, "A2")]))
-    .contains("Dan left gaps where the notes were out of reach.")
+  var song = sample_song()
+  song.passages[0].lines[Int(Part.soprano)].notes[0] = 62  // It's the only one that Dan can reach.
+  expect opening(sample_choir([("Ada", :soprano, 90, "A1"), ("Dan", :bass, 20, "A2")]), song)
+    .contains(
+      "Dan followed Ada onto the soprano line. Dan left gaps where the notes were out of reach."
+    )
   expect opening(sample_choir([("Dan", :bass, 20, "A2")]))
     == "Opening (0): It fell apart. Not one singer found the note."
+}
+
+test "followers who can't reach a single note get one sentence for each leader, and no other" {
+  var choir = sample_choir([
+    ("Zeb", :bass, 90, "A6"),
+    ("Ada", :soprano, 90, "A2"),
+    ("Dan", :bass, 20, "A1"),
+    ("Ben", :bass, 20, "A3"),
+    ("Cleo", :alto, 20, "B2"),
+    ("Eve", :soprano, 20, "A7"),
+    ("Finn", :tenor, 20, "C4"),
+  ])
+  choir.assign(3, :soprano, none)  // So Ben is on his own line, and Dan is on another.
+  var song = sample_song()
+  song.passages[0].lines[Int(Part.bass)].notes = [44; 8]
+  expect opening(choir, song).ends_with(
+    "It fell apart. Cleo followed Ada onto the soprano line. "
+      + "Eve tried to follow Zeb on the bass line, but could not reach a single note. "
+      + "Dan and Ben tried to follow Ada on the soprano line, but could not reach a single note. "
+      + "With nobody to follow, Finn fell silent. Cleo had to jump an octave to stay in range. "
+      + "The alto and tenor lines were missing."
+  )
 }
 
 test "a review has every passage, and names just the singers who strayed" (seed: u64) {
