@@ -6,10 +6,10 @@ import ./choir { Member }
 import ./concerts { Concert, SungPassage, no_nerves, perform }
 import ./game { Game }
 import ./music { Part }
-import ./review { review }
+import ./review { describe_passage, review }
 import ./risers { all_places }
 import ./session { respond }
-import ./songs { Line, SongId }
+import ./songs { Line, Song, SongId }
 
 // Each list's phrases mean the same, and the plain reporter uses only the first. The first five
 // lists go by the mark alone, so their phrases may only pass judgment. One that says who sang, or
@@ -65,6 +65,8 @@ data Deed {
 
 // A note in another octave counts for half.
 fn Deed.percent_sung(self) -> Int { 100 * (2 * @as_written.size + @moved) / 16 }
+
+fn Deed.is_heard(self) -> Bool { @as_written.size + @moved > 0 }
 
 fn deeds(members: [Member], song: SongId, heard: SungPassage) -> List<Deed> {
   List.filled_by(members.size, at => {
@@ -166,16 +168,26 @@ fn passage_report(choir: [Deed], heard: SungPassage) -> List<Text> {
     report.push("Everyone held their own line.")
   }
 
+  singing = choir.filter(deed => deed.is_heard())
   carrying = choir.filter_map(leader => {
-    helped = try who(choir, deed => deed.leader == leader.name and deed.own_part == leader.own_part)
+    helped =
+      try who(singing, deed => deed.leader == leader.name and deed.own_part == leader.own_part)
     "{leader.name} carried {helped}"
   })
 
   if not carrying.is_empty() { report.push(carrying.join("; ") + ".") }
   for leader in choir {
-    if who(choir, deed => deed.leader == leader.name and deed.own_part != leader.own_part)
+    if who(singing, deed => deed.leader == leader.name and deed.own_part != leader.own_part)
         is some(names) {
       report.push("{names} followed {leader.name} onto the {leader.own_part.name} line.")
+    }
+  }
+
+  for leader in choir {
+    if who(choir, deed => deed.leader == leader.name and not deed.is_heard()) is some(names) {
+      report.push(
+        "{names} tried to follow {leader.name} on the {leader.own_part.name} line, but could not reach a single note."
+      )
     }
   }
 
@@ -183,7 +195,7 @@ fn passage_report(choir: [Deed], heard: SungPassage) -> List<Text> {
     report.push("With nobody to follow, {names} fell silent.")
   }
 
-  if who(choir, deed => deed.skipped > 0) is some(names) {
+  if who(singing, deed => deed.skipped > 0) is some(names) {
     report.push("{names} left gaps where the notes were out of reach.")
   }
 
@@ -286,6 +298,55 @@ test "a review is true when all, none or just one of the singers hold their line
     concert = Concert { term: odd_one, members, performances }
     expect_true_account(review(concert), concert)
   }
+}
+
+// Moves each line up or down by as much as an octave.
+fn transposed(take song: Song, edit rng: Rng) -> Song {
+  for edit passage in song.passages {
+    for edit line in passage.lines {
+      shift = rng.between(-12, 12)
+      for edit note in line.notes { note += shift }
+    }
+  }
+
+  song
+}
+
+// Whatever else the Gazette comes to say, a child who made no sound is named only to say so. In
+// real songs a follower can nearly always reach some note, so these are transposed.
+test "a child is named as silent just when they sounded no note" (seed: u64) {
+  var game = Game.new(seed), rng = random.new(seed)
+  meddle(edit game, edit rng)
+  members = game.choir.members
+  for turn, written in game.library {
+    song = transposed(written, edit rng)
+    var nerves = no_nerves(members.size)
+    for edit passage in nerves { passage = members.map(_ => [500, -500][rng.below(2)]) }
+    performance = perform(members, game.practice, song, 70, nerves)
+    for heard in performance.passages {
+      if heard.sung.all(each => each.part is none) { continue }  // Then nobody is named.
+      text = plainly(describe_passage(members, song.id, heard, turn)).join(" ")
+      for at, member in members {
+        name = member.singer.name
+        about =
+          text.split('.').filter(each => each.replace(",", "").replace(";", "").words().has(name))
+        if heard.sung[at].notes.all(note => note is none) {
+          expect about.size == 1 and is_said_to_be_silent(name, about[0])
+        } else {
+          expect not about.any(sentence => is_said_to_be_silent(name, sentence))
+        }
+      }
+    }
+
+    concert = Concert { term: turn, members, performances: [performance, performance] }
+    expect_true_account(review(concert), concert)
+  }
+}
+
+fn is_said_to_be_silent(name: Str, sentence: Str) -> Bool {
+  sentence.ends_with(" fell silent")
+    or (sentence.ends_with(" could not reach a single note")
+      and not sentence.contains("follow {name} "))
 }
 
 test "the Gazette's praise fits every mark and every score" {
