@@ -23,6 +23,7 @@
 11. If nobody has joined or left since I chalked, `restore` gives exactly the places that I chalked,
     whatever I've done in between.
 12. Chalking and restoring change nobody's parts or practice, and leave my program and hours alone.
+13. The Gazette names a follower as singing only if they sounded a note.
 
 ## Other rules
 The `rules` command gives the player the main numbers.
@@ -35,6 +36,9 @@ The `rules` command gives the player the main numbers.
 - Each part of a song has one difficult passage, or two from grade 4.
 - A review counts a singer as getting through a difficult passage if they stayed on their line and
   sounded at least half of it. For high or low notes, they also have to reach the furthest as written.
+- A follower who sounds no note in a passage "tried to follow" their leader, "but could not reach a
+  single note", and isn't named in any other sentence on it. There's one such sentence for each leader,
+  after those on who went onto another line. Previews, marks and confidence still count them as following.
 - A part that's assigned for one song stays until that singer is given a part for every song.
 - Moving to a place that's taken swaps the two singers.
 - A chalk mark belongs to one child, so a newcomer with a leaver's name doesn't get theirs. Once

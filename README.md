@@ -121,7 +121,8 @@ Of the cup:
 
 ## What's only tested
 - **Reviews.** In whole games, every sentence and mark of the Gazette is compared with what a separate,
-  plain reporter makes of the singing (src/gazette.tests).
+  plain reporter makes of the singing (src/gazette.tests). In songs that are moved out of the choir's
+  reach, it also checks that a child who sounded no note is named only to say so.
 - **The holiday news.** In whole games, every item is compared with the choir before and after
   (src/holidays.tests).
 - **What's said of the cup.** In whole games, the status, `cup`, the verdict and the final score are

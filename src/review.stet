@@ -31,6 +31,7 @@ data Scene { members: [Member], song: SongId, passage: read Passage, sung: [Sung
 
 fn Scene.name(self, at: Size) -> Text { @members[at].singer.name }
 fn Scene.showing(self, at: Size) -> Showing { @sung[at].showing(@members[at].part(@song)) }
+fn Scene.is_heard(self, at: Size) -> Bool { @sung[at].notes.any(note => note is not none) }
 fn Scene.wording(self, choices: [Text]) -> Text { choices[@turn % choices.size] }
 
 fn Scene.names_where(self, is_named: fn(Size) -> Bool) -> List<Text> {
@@ -42,8 +43,10 @@ fn Scene.names_where(self, is_named: fn(Size) -> Bool) -> List<Text> {
   names
 }
 
-fn Scene.followers(self, leader: Size, showing: Showing) -> List<Text> {
-  @names_where(at => @sung[at].outcome == :follows(leader) and @showing(at) == showing)
+fn Scene.singing_followers(self, leader: Size, showing: Showing) -> List<Text> {
+  @names_where(
+    at => @sung[at].outcome == :follows(leader) and @is_heard(at) and @showing(at) == showing
+  )
 }
 
 // Staying on the line isn't enough. They have to sound at least half of it, and if its high or low
@@ -80,7 +83,7 @@ fn Scene.hazard_sentence(self, part: Part) -> Text? {
 fn Scene.leading_sentence(self) -> Text? {
   var clauses = List<Text>()
   for leader in 0..@members.size {
-    helped = @followers(leader, :leaned)
+    helped = @singing_followers(leader, :leaned)
     if not helped.is_empty() {
       clauses.push("{@name(leader)} {@wording(["carried", "steadied", "led"])} {listed(helped)}")
     }
@@ -92,11 +95,25 @@ fn Scene.leading_sentence(self) -> Text? {
 fn Scene.pulling_sentences(self) -> List<Text> {
   var sentences = List<Text>()
   for leader, member in @members {
-    strays = @followers(leader, :pulled)
+    strays = @singing_followers(leader, :pulled)
     if strays.is_empty() { continue }
     verb = @wording(["followed", "drifted after", "went with", "slid after"])
     sentences.push(
       "{listed(strays)} {verb} {@name(leader)} onto the {member.part(@song).name} line."
+    )
+  }
+
+  sentences
+}
+
+fn Scene.silent_follower_sentences(self) -> List<Text> {
+  var sentences = List<Text>()
+  for leader, member in @members {
+    silent = @names_where(at => @sung[at].outcome == :follows(leader) and not @is_heard(at))
+    if silent.is_empty() { continue }
+    sentences.push(
+      "{listed(silent)} tried to follow {@name(leader)} on the {member.part(@song).name} line, "
+        + "but could not reach a single note."
     )
   }
 
@@ -110,9 +127,7 @@ fn Scene.lost_sentence(self) -> Text? {
   "With nobody to follow, {listed(lost)} {fate}."
 }
 
-fn Scene.skipped_a_note(self, at: Size) -> Bool {
-  @sung[at].part is not none and @sung[at].notes.has(none)
-}
+fn Scene.skipped_a_note(self, at: Size) -> Bool { @sung[at].notes.has(none) }
 
 fn Scene.moved_a_note(self, at: Size) -> Bool {
   part = @sung[at].part else return false
@@ -121,7 +136,7 @@ fn Scene.moved_a_note(self, at: Size) -> Bool {
 
 fn Scene.range_sentences(self) -> List<Text> {
   var sentences = List<Text>()
-  skipping = @names_where(at => @skipped_a_note(at))
+  skipping = @names_where(at => @skipped_a_note(at) and @is_heard(at))
   moving = @names_where(at => @moved_a_note(at) and not @skipped_a_note(at))
   if not skipping.is_empty() {
     sentences.push("{listed(skipping)} left gaps where the notes were out of reach.")
@@ -161,6 +176,7 @@ pub fn describe_passage(members: [Member], song: SongId, heard: SungPassage, tur
 
   if scene.leading_sentence() is some(sentence) { sentences.push(sentence) }
   sentences.append(scene.pulling_sentences())
+  sentences.append(scene.silent_follower_sentences())
   if scene.lost_sentence() is some(sentence) { sentences.push(sentence) }
   sentences.append(scene.range_sentences())
   sentences.append(scene.balance_sentences())
