@@ -207,3 +207,23 @@ test "a lesson and the holidays leave a singer's place and parts as they were" {
     .replace("\n", " ")
     .contains("Stands at C7, and sings alto, tenor in 7.")
 }
+
+test "a boy who's one bad concert and a cracked voice from giving up is said to be losing heart" {
+  var game = Game.new(59), news = List<Text>()
+  for _ in 0..3 {
+    _ = say(edit game, "program 5 9")
+    news.push(say(edit game, "concert"))
+  }
+
+  expect news[2].contains("Milo has lost heart, and gives up the choir at 13.")
+  expect news[1].contains("Milo is losing heart, and needs a lesson or a good neighbor.")
+}
+
+test "the rules say what a cracking voice costs" {
+  var game = Game.new(1)
+  expect say(edit game, "rules")
+    .replace("\n", " ")
+    .contains(
+      "below 15 a child gives up. A boy loses a quarter of his confidence when his voice cracks."
+    )
+}
