@@ -13,7 +13,7 @@ import ./cup {
   Cup, Verdict, beats_the_mark, is_first_year, is_next_year, late_withdrawal_cost,
   winner_reputation,
 }
-import ./growth { News, accounts_for_everyone, keeps_nobody_too_long, pass_term, reuses_no_id }
+import ./growth { News, accounts_for_everyone, gives_up_only_if_at_risk, keeps_nobody_too_long, pass_term, reuses_no_id, warns_of_all_at_risk }
 import ./music { Part }
 import ./practice { Practice, attends, known_after }
 import ./recruits { founding_choir }
@@ -102,6 +102,7 @@ pub fn Game.new(seed: u64) -> Game {
   claim result.seed == seed and result.past.is_empty() and result.hours_left == 6
   claim is_first_year(result.cup, result.library)
   claim result.chalk is none
+  claim warns_of_all_at_risk([], result.choir.members)  // So nobody starts out needing a warning.
   claim every singer: SingerId, song: SongId, part: Part {
     result.practice.of(singer, song, part) == 0
   }
@@ -395,6 +396,11 @@ pub fn Game.hold_concert(edit self) -> Evening {
     keeps_nobody_too_long(old @choir.admitted, @choir.members, old @term)
   }
 
+  // Only those at risk give up, and the news warns of all who'll be at risk next term. No order
+  // lowers anyone's confidence in between, so nobody gives up without a warning.
+  claim if succeeds { gives_up_only_if_at_risk(old @choir.members, result.news) }
+  claim if succeeds and old @term < 29 { warns_of_all_at_risk(result.news, @choir.members) }
+
   // The adjudicator hears just an entered choir's summer concert, and judges that very singing
   // against the contest that was announced. No earlier verdict is lost or changed.
   claim if succeeds {
@@ -461,6 +467,8 @@ fn Game.begin_term(edit self, last_concert: Concert, verdict: Verdict?) -> List<
   claim accounts_for_everyone(last_concert.members, @choir.members, result, last_concert.term)
   claim reuses_no_id(last_concert.members, old @choir.admitted, @choir.members)
   claim keeps_nobody_too_long(old @choir.admitted, @choir.members, last_concert.term)
+  claim gives_up_only_if_at_risk(last_concert.members, result)
+  claim warns_of_all_at_risk(result, @choir.members)
   claim @hours_left == 6
   claim @library.size == old @library.size + 1 and (old @library).is_prefix_of(@library)
   claim @library[@library.size - 1].mood == occasion(@term).mood

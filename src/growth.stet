@@ -46,6 +46,9 @@ fn showings(concert: Concert, at: Size) -> List<Showing> {
 // Confidence moves a quarter of the way to how the concert felt. The ear grows by talent, and a
 // little more for a singer who mostly stood on their own feet.
 fn grown(singer: Singer, night: [Showing]) -> Singer {
+  // No one term takes a singer from above 25 to giving up.
+  claim singer.confidence <= 25 or result.confidence >= 15
+
   felt = night.sum(showing => feeling(showing)) / night.size
   is_independent = 2 * night.count(showing => showing is :held) >= night.size
   var next = Singer {
@@ -121,6 +124,24 @@ pub spec fn keeps_nobody_too_long(admitted: Int, after: [Member], term: Term) ->
   every member in after { Int(member.id) >= admitted or may_stay(member.singer, term) }
 }
 
+spec fn warns_of(news: [News], name: Text) -> Bool {
+  any item in news { item is :losing_heart(singer) and singer.name == name }
+}
+
+// Everyone whose confidence is 25 or less is said to be losing heart.
+pub spec fn warns_of_all_at_risk(news: [News], members: [Member]) -> Bool {
+  every member in members { member.singer.confidence > 25 or warns_of(news, member.singer.name) }
+}
+
+// Whoever gives up went into the concert with a confidence of 25 or less.
+pub spec fn gives_up_only_if_at_risk(before: [Member], news: [News]) -> Bool {
+  every item in news {
+    if item is :gave_up(singer) {
+      any earlier in before { earlier.singer.name == singer.name and earlier.singer.confidence <= 25 }
+    }
+  }
+}
+
 // `choir` is the one that gave the concert. `former_names` are those of earlier leavers.
 pub fn pass_term(
   edit choir: Choir,
@@ -135,6 +156,8 @@ pub fn pass_term(
   claim reuses_no_id(concert.members, old choir.admitted, choir.members)
   claim keeps_nobody_too_long(old choir.admitted, choir.members, concert.term)
   claim choir.admitted >= old choir.admitted
+  claim warns_of_all_at_risk(result, choir.members)
+  claim gives_up_only_if_at_risk(concert.members, result)
 
   // However badly it goes, there's a choir for the next concert.
   claim 12 <= choir.members.size <= max(19, old choir.members.size)
@@ -156,6 +179,13 @@ pub fn pass_term(
     invariant every done in at..choir.members.size {
       may_stay(choir.members[done].singer, concert.term)
     }
+
+    // The warnings so far are complete, and nobody has given up out of the blue.
+    invariant every done in at..choir.members.size {
+      choir.members[done].singer.confidence > 25 or warns_of(news, choir.members[done].singer.name)
+    }
+
+    invariant gives_up_only_if_at_risk(concert.members, news)
 
     before = concert.members[at].singer
     singer = grown(before, showings(concert, at))
@@ -180,6 +210,8 @@ pub fn pass_term(
     invariant reuses_no_id(concert.members, old choir.admitted, choir.members)
     invariant keeps_nobody_too_long(old choir.admitted, choir.members, concert.term)
     invariant choir.admitted >= old choir.admitted
+    invariant warns_of_all_at_risk(news, choir.members)
+    invariant gives_up_only_if_at_risk(concert.members, news)
 
     singer = recruit(choir, reputation, avoided_names, edit rng)
     news.push(:joined(singer))

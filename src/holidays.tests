@@ -41,7 +41,7 @@ fn stayer_items(before: Singer, member: Member, is_autumn: Bool) -> List<Text> {
   var items = List<Text>()
   if singer.range() != before.range() { items.push(voice_item(member)) }
   if before.strength() < 90 <= singer.strength() { items.push("{singer.name} has become a star.") }
-  if singer.confidence < 25 {
+  if singer.confidence <= 25 {
     items.push("{singer.name} is losing heart, and needs a lesson or a good neighbor.")
   }
 
@@ -115,5 +115,24 @@ test "the holiday news says what has happened, and nothing else" (seed: u64) {
     text = bulletin(game, evening.news).replace("\n  ", " ")
     printed = text.split_text("\n- ").map(item => copy item)
     expect printed[1..].sorted() == plain_items(evening.concert.members, game).sorted()
+  }
+}
+
+// Nothing is rehearsed, and the songs are the newest, so children give up in most terms.
+test "no child gives up unless the news before said that they were losing heart" (seed: u64) {
+  set_time_limit(120s)
+  var game = Game.new(seed), earlier = ""
+  for term in 0..29 {
+    game.obey(:program([game.library[term + 7].id, game.library[term + 8].id]))
+    evening = game.hold_concert()
+    text = bulletin(game, evening.news)
+    for member in evening.concert.members {
+      name = member.singer.name
+      if text.contains("- {name} has lost heart") {
+        expect earlier.contains("- {name} is losing heart")
+      }
+    }
+
+    earlier = text
   }
 }

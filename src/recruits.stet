@@ -71,6 +71,7 @@ fn new_singer(age: Int, adult: Part, taken: [Text], edit rng: Rng) -> Singer {
 
 pub fn founding_choir(edit rng: Rng) -> Choir {
   claim result.members.size == 14
+  claim every member in result.members { member.singer.confidence >= 35 }
 
   var choir = Choir.new()
   for (age, adult) in founders {
@@ -91,6 +92,8 @@ pub fn founding_choir(edit rng: Rng) -> Choir {
 // A newcomer usually has the adult voice that the choir will be shortest of. A choir with a good
 // name draws better ears.
 pub fn recruit(choir: Choir, reputation: Percent, former_names: [Text], edit rng: Rng) -> Singer {
+  claim result.confidence >= 35
+
   var parts = copy Part.all[..]
   rng.shuffle(edit parts)
   if rng.below(4) > 0 {
