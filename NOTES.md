@@ -24,6 +24,7 @@
     whatever I've done in between.
 12. Chalking and restoring change nobody's parts or practice, and leave my program and hours alone.
 13. The Gazette names a follower as singing only if they sounded a note.
+14. No child gives up unless the news of the holidays before said that they were losing heart.
 
 ## Other rules
 The `rules` command gives the player the main numbers.
@@ -53,6 +54,7 @@ The `rules` command gives the player the main numbers.
 - A star is a singer with a strength of 90 or more.
 - A preview is free and leaves out nerves. Nerves go by a song's position in the program, and no
   other order affects them.
+- The news says that a child is losing heart in every holiday that leaves their confidence at 25 or less.
 - When a voice changes, the news suggests another part only if it would fit better, and never for a wobble.
 - Nobody graduates after the last concert, so year 10's leavers count as still in the rows.
 - In summer, `enter` tells an entered choir "You're already entered.", and not that entries are closed.

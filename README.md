@@ -94,6 +94,8 @@ Of the chalk marks:
 From term to term:
 - A singer graduates if they're 18 or more at the end of a summer, and gives up if their confidence is
   below 15. Either is in the news. Everyone else stays, a term older and with the same place and parts.
+- Nobody gives up without being in the news of the holidays before as losing heart. That news has everyone
+  whose confidence is 25 or less, no order lowers it, and nobody falls from above 25 to below 15 in a term.
 - A newcomer starts with no practice, and the choir always has 12 to 19 singers.
 - Each term has one concert, and there are at most thirty. `concert` is refused only if there's no
   program, the game is over, or you're entered for the cup and your summer program lacks the test piece.
@@ -124,7 +126,7 @@ Of the cup:
   plain reporter makes of the singing (src/gazette.tests). In songs that are moved out of the choir's
   reach, it also checks that a child who sounded no note is named only to say so.
 - **The holiday news.** In whole games, every item is compared with the choir before and after
-  (src/holidays.tests).
+  (src/holidays.tests), and everyone who gives up is looked for in the warnings that were printed before.
 - **What's said of the cup.** In whole games, the status, `cup`, the verdict and the final score are
   compared with a plain secretary's books, which take each song's singing from the Gazette
   (src/secretary.tests). The preview's marks, and that a win counts before newcomers join, are tested
@@ -132,7 +134,7 @@ Of the cup:
 - **What's said of the chalk marks,** by examples (src/chalk.tests). test/chalk.sh checks the whole
   output of five short games.
 - **Never entering.** test/replay.sh checks that three whole games print what they did before there was
-  a cup, apart from the lines on it.
+  a cup, apart from the lines on it and the warnings at a confidence of exactly 25.
 - **Resuming.** test/resume.sh runs the command above over several sittings, with stray keys.
 - **Typed lines.** In whole games of random orders, `chalk` and `restore` among them, the parts, places,
   practice, hours and program are compared with a diary that's kept by name, as are the singers' sheets

@@ -13,7 +13,10 @@ import ./cup {
   Cup, Verdict, beats_the_mark, is_first_year, is_next_year, late_withdrawal_cost,
   winner_reputation,
 }
-import ./growth { News, accounts_for_everyone, gives_up_only_if_at_risk, keeps_nobody_too_long, pass_term, reuses_no_id, warns_of_all_at_risk }
+import ./growth {
+  News, accounts_for_everyone, gives_up_only_if_at_risk, keeps_nobody_too_long, pass_term,
+  reuses_no_id, warns_of_all_at_risk,
+}
 import ./music { Part }
 import ./practice { Practice, attends, known_after }
 import ./recruits { founding_choir }

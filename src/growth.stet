@@ -9,7 +9,7 @@ import ./singing { Showing }
 
 pub const leaving_age = 18
 pub const quitting_confidence = 15  // Anyone below this gives up.
-const worrying_confidence = 25
+const worrying_confidence = 25      // Anyone at or below this could give up next term.
 const smallest_choir = 12
 
 // Each singer is as they are after the change.
@@ -130,14 +130,18 @@ spec fn warns_of(news: [News], name: Text) -> Bool {
 
 // Everyone whose confidence is 25 or less is said to be losing heart.
 pub spec fn warns_of_all_at_risk(news: [News], members: [Member]) -> Bool {
-  every member in members { member.singer.confidence > 25 or warns_of(news, member.singer.name) }
+  every member in members {
+    member.singer.confidence > 25 or warns_of(news, member.singer.name)
+  }
 }
 
 // Whoever gives up went into the concert with a confidence of 25 or less.
 pub spec fn gives_up_only_if_at_risk(before: [Member], news: [News]) -> Bool {
   every item in news {
     if item is :gave_up(singer) {
-      any earlier in before { earlier.singer.name == singer.name and earlier.singer.confidence <= 25 }
+      any earlier in before {
+        earlier.singer.name == singer.name and earlier.singer.confidence <= 25
+      }
     }
   }
 }
@@ -199,7 +203,7 @@ pub fn pass_term(
 
     if singer.stage() != before.stage() { news.push(:voice_changed(singer)) }
     if singer.is_star() and not before.is_star() { news.push(:became_star(singer)) }
-    if singer.confidence < worrying_confidence { news.push(:losing_heart(singer)) }
+    if singer.confidence <= worrying_confidence { news.push(:losing_heart(singer)) }
     if is_new_year and singer.age() == leaving_age - 1 { news.push(:last_year(singer)) }
     choir.update(at, singer)
   }

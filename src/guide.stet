@@ -32,8 +32,9 @@ pub fn rules() -> Text {
       + "average of your concerts, plus the points of every cup that you win.",
     "GROWING UP. Boys' voices break at thirteen or fourteen, and they stay on their old part until you "
       + "move them. Singers graduate in the summer once they're {leaving_age}. Holding a line builds "
-      + "confidence and straying wears it down, and below {quitting_confidence} a child gives up. Good "
-      + "concerts build a reputation, which brings more and better newcomers.",
+      + "confidence and straying wears it down, and below {quitting_confidence} a child gives up. A "
+      + "boy loses a quarter of his confidence when his voice cracks. Good concerts build a "
+      + "reputation, which brings more and better newcomers.",
     "THE COUNTY CUP. The classes are {listed(classes)}. You start in Bronze. Each autumn, a song "
       + "that's never been a test piece is set: the hardest that your class allows, and then the "
       + "newest. Enter in autumn or spring, for that year alone, and your summer concert has to "

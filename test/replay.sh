@@ -16,7 +16,8 @@ expect_sum() {
   test "$sum" = "$2" || { echo "the game of seed $1 has changed"; exit 1; }
 }
 
-# These are the checksums of all that the last program without a cup printed.
-expect_sum 1 '1793244838 312205'
+# These are the checksums of all that the last program without a cup printed, with one more
+# "is losing heart" in seeds 1 and 7, each for a child whose confidence is exactly 25.
+expect_sum 1 '1184255607 312269'
 expect_sum 2 '1912489472 308889'
-expect_sum 7 '3268374013 308767'
+expect_sum 7 '2831937858 308830'

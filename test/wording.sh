@@ -14,3 +14,8 @@ expect_sum 8 '2191287527 5567' \
   'assign Theo bass;stand Theo A6;stand Uri A5;program 3 1;rehearse 3 bass;concert'
 expect_sum 42 '1689265010 6800' \
   'stand Zeb Otto Nadia C5;assign Zeb bass;program 7 1;rehearse 7 bass;rehearse 7 bass;singer Zeb;singer Nadia;song 7;concert'
+
+# Milo's warning, and what the rules say of a cracking voice.
+expect_sum 59 '2250874278 11160' \
+  'program 5 9;concert;program 5 9;concert;singer Milo;program 5 9;concert'
+expect_sum 1 '1933059003 3213' 'rules'
