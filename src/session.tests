@@ -227,3 +227,12 @@ test "the rules say what a cracking voice costs" {
       "below 15 a child gives up. A boy loses a quarter of his confidence when his voice cracks."
     )
 }
+
+test "a name may have one star straight after it, whether or not they're a star" {
+  var game = Game.new(1)
+  expect say(edit game, "singer Ines*").starts_with("Ines is 17")
+  expect say(edit game, "singer LUCA*").starts_with("Luca is 12")
+  expect say(edit game, "stand Ines Ines* C1") == "A singer can stand in only one place."
+  word = each("ines**", "zed*", "*", "*ines", "in*es")
+  expect say(edit game, "singer {word}") == "Nobody in the choir is called \"{word}\"."
+}
