@@ -236,3 +236,35 @@ test "a name may have one star straight after it, whether or not they're a star"
   word = each("ines**", "zed*", "*", "*ines", "in*es")
   expect say(edit game, "singer {word}") == "Nobody in the choir is called \"{word}\"."
 }
+
+// Each of the ways to name a singer, in each position that a name can take.
+fn lines_naming(name: Str, other: Str) -> List<Text> {
+  [
+    "singer {name}",
+    "coach {name}",
+    "assign {name} alto",
+    "assign {other},{name} tenor in 2",
+    "stand {name} {other} B2",
+    "stand {other} {name} A4",
+    "swap {name} {other}",
+    "swap {other} {name}",
+  ]
+}
+
+test "every command takes a name as the roster or the rows print it, or with a star" (seed: u64) {
+  game = Game.new(seed)
+  names = game.choir.names()
+  screen = each(screens.roster(game), screens.rows(game))
+  for at, name in names {
+    other = names[(at + 1) % names.size]
+    printed = screen.words().first_where(word => word.starts_with(name))
+      else panic("every singer is on the screen")
+    for typed in [printed, "{name}*"] {
+      for number, line in lines_naming(typed, other) {
+        var played = copy game, plainly = copy game
+        expect say(edit played, line) == say(edit plainly, lines_naming(name, other)[number])
+        expect played == plainly
+      }
+    }
+  }
+}
