@@ -52,6 +52,7 @@ The `rules` command gives the player the main numbers.
 - Newcomers are 9 to 13, and get the part that fits them best and a free place. Each autumn they
   bring the choir up to 13, and one more for each 15 of reputation. In other terms, it's up to 12.
 - A star is a singer with a strength of 90 or more.
+- Wherever a name is typed, it may have one `*` straight after it, whether or not that singer is a star.
 - A preview is free and leaves out nerves. Nerves go by a song's position in the program, and no
   other order affects them.
 - The news says that a child is losing heart in every holiday that leaves their confidence at 25 or less.

@@ -57,8 +57,9 @@ pub data Misread { message: Text }
 // Repeats a word of the player's, without anything that a terminal would act on.
 fn quoted(word: Str) -> Text { "\"{printf.replace_control_chars(word)}\"" }
 
+// The roster and the rows print a * after a star's name, so any name may have one.
 fn read_singer(game: Game, word: Str) -> Size {
-  game.choir.find(word)
+  game.choir.find(word.trim_suffix("*"))
     else fail Misread { message: "Nobody in the choir is called {quoted(word)}." }
 }
 

@@ -19,3 +19,7 @@ expect_sum 42 '1689265010 6800' \
 expect_sum 59 '2250874278 11160' \
   'program 5 9;concert;program 5 9;concert;singer Milo;program 5 9;concert'
 expect_sum 1 '1933059003 3213' 'rules'
+
+# Names with a star.
+expect_sum 1 '4022411721 2029' \
+  'singer Ines*;coach INES*;assign Ines*, Juno* alto in 2;stand Ines* Kit B2;swap Wilf Ines*;singer Ines**;singer Zed*;singer *;stand Ines Ines* C1'
