@@ -268,3 +268,10 @@ test "every command takes a name as the roster or the rows print it, or with a s
     }
   }
 }
+
+test "a singer who's assigned twice over is named once" {
+  var game = Game.new(1)
+  expect say(edit game, "assign luca luca alto") == "Luca will sing alto in every song."
+  expect say(edit game, "assign Kit Luca Kit, Seth Luca* tenor in 2")
+    == "Kit, Luca and Seth will sing tenor in Daybreak on the North Gate."
+}
