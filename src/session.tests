@@ -275,3 +275,21 @@ test "a singer who's assigned twice over is named once" {
   expect say(edit game, "assign Kit Luca Kit, Seth Luca* tenor in 2")
     == "Kit, Luca and Seth will sing tenor in Daybreak on the North Gate."
 }
+
+test "naming singers again in an assign changes neither what's done nor what's said" (seed: u64) {
+  var game = Game.new(seed), plainly = Game.new(seed), rng = random.new(seed)
+  names = rng.sample(game.choir.names(), rng.between(1, 14))
+  var words = List<Text>()
+  for at, name in names {
+    words.push(name)
+    for _ in 0..rng.below(3) {
+      again = names[rng.below(at + 1)]
+      words.push([again, again.upper_ascii(), again + "*"][rng.below(3)])
+    }
+  }
+
+  ending = each("alto", "bass in 3")
+  reply = say(edit game, "assign {words.join(" ")} {ending}")
+  expect reply == say(edit plainly, "assign {names.join(" ")} {ending}") and game == plainly
+  expect reply.replace("\n", " ").starts_with("{listed(names)} will sing ")
+}
