@@ -40,6 +40,7 @@ The `rules` command gives the player the main numbers.
 - A follower who sounds no note in a passage "tried to follow" their leader, "but could not reach a
   single note", and isn't named in any other sentence on it. There's one such sentence for each leader,
   after those on who went onto another line. Previews, marks and confidence still count them as following.
+- `assign` accepts a repeated name, and names each singer once, in the order first given. `stand` refuses one.
 - A part that's assigned for one song stays until that singer is given a part for every song.
 - Moving to a place that's taken swaps the two singers.
 - A chalk mark belongs to one child, so a newcomer with a leaver's name doesn't get theirs. Once

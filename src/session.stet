@@ -25,7 +25,7 @@ fn confirmation(game: Game, order: Order) -> Text {
   match order {
     :program(_) => screens.program_line(game)
     :assign(singers, part, song) => {
-      names = listed(singers.map(at => game.choir.members[at].singer.name))
+      names = listed(Set.of(singers).map(at => game.choir.members[at].singer.name))
       scope = if song is some(id) { game.song(id).title } else { "every song" }
       paragraph("{names} will sing {part.name} in {scope}.")
     }

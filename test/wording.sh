@@ -23,3 +23,7 @@ expect_sum 1 '1933059003 3213' 'rules'
 # Names with a star.
 expect_sum 1 '4022411721 2029' \
   'singer Ines*;coach INES*;assign Ines*, Juno* alto in 2;stand Ines* Kit B2;swap Wilf Ines*;singer Ines**;singer Zed*;singer *;stand Ines Ines* C1'
+
+# Repeated names.
+expect_sum 1 '1859383973 931' \
+  'assign luca luca alto;assign Kit Luca Kit, Seth Luca tenor in 2;assign Ines Ines* alto;singer Luca;stand Luca Luca A1'
