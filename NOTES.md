@@ -25,6 +25,8 @@
 12. Chalking and restoring change nobody's parts or practice, and leave my program and hours alone.
 13. The Gazette names a follower as singing only if they sounded a note.
 14. No child gives up unless the news of the holidays before said that they were losing heart.
+15. My kept moves give the same singers, singing and scores as before, except that a line with a starred
+    name is now obeyed. Nothing that I enter after `quit` is played at the next sitting.
 
 ## Other rules
 The `rules` command gives the player the main numbers.
@@ -66,4 +68,6 @@ The `rules` command gives the player the main numbers.
 - A preview's adjudicator hears all the songs that it names, even more than three. Naming the test
   piece twice doesn't make it my own choice.
 - A final score can pass 100, and then gets the best ending.
+- A kept game ends at just the lines that the game takes for `quit`: in any capitals, and with any spaces
+  or commas around it.
 - A blank line follows the welcome and each reply, the last one included.

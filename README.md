@@ -27,9 +27,12 @@ to him, so he moves in among the altos.
     concert
 
 The game touches no files, but the same seed and lines always give the same game. So this command
-keeps your moves, and picks up where you left off when you run it again. Leave with Ctrl-D.
+keeps your moves, and picks up where you left off when you run it again. It needs GNU sed.
 
-    echo >> moves; { grep -aviw quit moves; tee -a moves; } | tmp/main --seed 1
+    echo >> moves; { grep -aviw quit moves; LC_ALL=C sed -u '/^[ ,\t\r\f]*quit[ ,\t\r\f]*$/Iq' | tee -a moves; } | tmp/main --seed 1
+
+Leave with Ctrl-D, or with `quit` on a line of its own, after which nothing is kept. Open a kept game in
+one terminal at a time, since two would mix up its moves.
 
 ## Chalk marks
 `chalk` marks where every singer stands, and replaces any earlier marks. Try other rows, and if they're
@@ -136,6 +139,7 @@ Of the cup:
 - **Never entering.** test/replay.sh checks that three whole games print what they did before there was
   a cup, apart from the lines on it and the warnings at a confidence of exactly 25.
 - **Resuming.** test/resume.sh runs the command above over several sittings, with stray keys.
+  test/quit.sh checks that `quit` ends it at once, and that nothing after it is played next time.
 - **Typed lines.** In whole games of random orders, `chalk` and `restore` among them, the parts, places,
   practice, hours and program are compared with a diary that's kept by name, as are the singers' sheets
   and the news of who has left and joined (src/diary.tests).
