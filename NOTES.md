@@ -1,10 +1,7 @@
 # Notes
 
 ## Open questions
-- Who gets the place when a newcomer is standing on someone's chalk mark? `restore` is meant to send
-  that singer back and also to leave the newcomer where they are, but nobody may share a place (rule 4).
-  The singer with the mark gets it, and the two swap, as they do for `stand`. If that puts the newcomer
-  on another singer's mark, they swap again. A newcomer who's in nobody's way never moves.
+None.
 
 ## Rules that must always hold
 1. No singer produces a note outside their current range.
@@ -45,6 +42,7 @@ The `rules` command gives the player the main numbers.
 - `assign` accepts a repeated name, and names each singer once, in the order first given. `stand` refuses one.
 - A part that's assigned for one song stays until that singer is given a part for every song.
 - Moving to a place that's taken swaps the two singers.
+- If `restore` swaps a newcomer onto another singer's mark, they swap again.
 - A chalk mark belongs to one child, so a newcomer with a leaver's name doesn't get theirs. Once
   everyone with a mark has left, `restore` moves nobody and still prints the rows.
 - Any song in the library can be rehearsed, in the program or not. Unused hours are lost, and an

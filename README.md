@@ -135,7 +135,7 @@ Of the cup:
   (src/secretary.tests). The preview's marks, and that a win counts before newcomers join, are tested
   by examples (src/county.tests). test/cup.sh checks the whole output of six short games.
 - **What's said of the chalk marks,** by examples (src/chalk.tests). test/chalk.sh checks the whole
-  output of five short games.
+  output of six short games.
 - **Never entering.** test/replay.sh checks that three whole games print what they did before there was
   a cup, apart from the lines on it and the warnings at a confidence of exactly 25.
 - **Resuming.** test/resume.sh runs the command above over several sittings, with stray keys.

@@ -1,5 +1,5 @@
 #!/bin/sh
-# The owner's five examples of chalk and restore, byte for byte. Each checksum is that of the output
+# The owner's six examples of chalk and restore, byte for byte. Each checksum is that of the output
 # that the owner gave. src/chalk.tests spells out what they show.
 set -eu
 
@@ -19,3 +19,5 @@ expect_sum '2935929586 6231' \
   'stand Kit B3;chalk;stand Kit A5;program 1 6;concert;restore;preview 1'
 expect_sum '3165832449 12078' \
   'chalk;swap Juno Esme;program 1 2;concert;program 2 3;concert;program 3 4;concert;rows;restore'
+expect_sum '4075647246 12184' \
+  'chalk;stand Juno C7;program 1 2;concert;program 1 2;concert;program 1 2;concert;rows;restore'
