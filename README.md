@@ -143,6 +143,9 @@ Of the cup:
 - **Typed lines.** In whole games of random orders, `chalk` and `restore` among them, the parts, places,
   practice, hours and program are compared with a diary that's kept by name, as are the singers' sheets
   and the news of who has left and joined (src/diary.tests).
+- **Names.** Every command takes every name as the roster or the rows print it, and repeating names in an
+  `assign` changes nothing (src/session.tests). test/wording.sh checks the whole output of six short games,
+  with such names, silent followers and a warning.
 - **Reaching the end.** Games of random lines reach their thirtieth concert and replay the same, and
   test/play.sh plays one through the built program.
 - **Balance.** Scripted directors check that parts, rows and rehearsal each matter.
