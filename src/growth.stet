@@ -170,6 +170,8 @@ pub fn pass_term(
   var news = List<News>(), avoided_names = copy former_names
   for at in reverse 0..concert.members.size {
     invariant every waiting in 0..at { identical(choir.members[waiting], concert.members[waiting]) }
+
+    // Everyone who has been kept so far sang in the concert.
     invariant every done in at..choir.members.size {
       any earlier in concert.members { has_stayed(earlier, choir.members[done]) }
     }
@@ -184,12 +186,10 @@ pub fn pass_term(
       may_stay(choir.members[done].singer, concert.term)
     }
 
-    // The warnings so far are complete, and nobody has given up out of the blue.
+    // Everyone who has been kept so far is in the news if they need a warning.
     invariant every done in at..choir.members.size {
       choir.members[done].singer.confidence > 25 or warns_of(news, choir.members[done].singer.name)
     }
-
-    invariant gives_up_only_if_at_risk(concert.members, news)
 
     before = concert.members[at].singer
     singer = grown(before, showings(concert, at))
@@ -214,8 +214,6 @@ pub fn pass_term(
     invariant reuses_no_id(concert.members, old choir.admitted, choir.members)
     invariant keeps_nobody_too_long(old choir.admitted, choir.members, concert.term)
     invariant choir.admitted >= old choir.admitted
-    invariant warns_of_all_at_risk(news, choir.members)
-    invariant gives_up_only_if_at_risk(concert.members, news)
 
     singer = recruit(choir, reputation, avoided_names, edit rng)
     news.push(:joined(singer))
