@@ -1,0 +1,7 @@
+cup
+withdraw
+enter
+enter
+status
+withdraw
+status
