@@ -25,7 +25,8 @@ test "each line is answered before the next is read" with scenarios {
 
 test "a seed has to be a number, and is made up if there's none" with scenarios {
   with_game(() => {
-    expect run_command("--seed x").exit_code == 2
+    refused = run_command("--seed x", input: "status\n")
+    expect refused.exit_code == 2 and refused.stdout == "" and refused.stderr.contains("seed")
     expect run_command("").stdout.starts_with("THE CHANGING VOICES (seed ")
   })
 }

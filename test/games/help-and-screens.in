@@ -1,0 +1,6 @@
+help
+history
+roster
+songs
+song 9
+singer Omar

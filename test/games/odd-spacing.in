@@ -1,0 +1,5 @@
+
+ , 
+STATUS
+	program	1,2
+rows
