@@ -136,8 +136,7 @@ Of the cup:
   by examples (src/county.tests). test/games.sh checks the whole output of six short games.
 - **What's said of the chalk marks,** by examples (src/chalk.tests). test/games.sh checks the whole
   output of six short games.
-- **Never entering.** test/replay.sh checks that three whole games print what they did before there was
-  a cup, apart from the lines on it and the warnings at a confidence of exactly 25.
+- **Never entering.** test/replay.sh checks all that's printed in three whole games that never enter the cup.
 - **Resuming.** test/resume.sh runs the command above over several sittings, with stray keys.
   test/quit.sh checks that `quit` ends it at once, and that nothing after it is played next time.
 - **Typed lines.** In whole games of random orders, `chalk` and `restore` among them, the parts, places,

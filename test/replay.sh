@@ -1,5 +1,7 @@
 #!/bin/sh
-# Moves that never enter the cup still give the game that they gave before there was one.
+# A kept game is only its moves, so they have to go on giving the same game. This plays three whole
+# games that never enter the cup. They print too much to keep, so test/replay.sums has the checksum
+# of each term, as `cksum town-*` writes it below. Term 00 is the welcome.
 set -eu
 
 for term in $(seq 30); do
@@ -8,16 +10,14 @@ for term in $(seq 30); do
   printf 'rehearse %s\nrehearse 9\nrehearse 9 alto\nsongs\nroster\npreview\nconcert\n' $newest
 done > moves
 
-# The status gains a line on the cup, and a preview may gain the adjudicator's marks.
-expect_sum() {
-  "$PROGRAM" --seed "$1" < moves > game
+for seed in 1 2 7; do
+  "$PROGRAM" --seed $seed < moves > game
   grep -q '^Final score: ' game
-  sum=$(grep -v -e '^Cup: ' -e '^Adjudicator: ' game | cksum)
-  test "$sum" = "$2" || { echo "the game of seed $1 has changed"; exit 1; }
-}
+  awk -v seed=$seed '/^== Year/ { term++ } { print > sprintf("town-%s-term-%02d", seed, term) }' game
+done
 
-# These are the checksums of all that the last program without a cup printed, with one more
-# "is losing heart" in seeds 1 and 7, each for a child whose confidence is exactly 25.
-expect_sum 1 '1184255607 312269'
-expect_sum 2 '1912489472 308889'
-expect_sum 7 '2831937858 308830'
+cksum town-* | diff -u "$(dirname "$0")/replay.sums" - || {
+  echo 'These terms have changed. To see the lines that did, run `stet review REV --scripts`,'
+  echo 'where REV is the last commit that passed.'
+  exit 1
+}
