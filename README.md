@@ -137,8 +137,8 @@ Of the cup:
 - **What's said of the chalk marks,** by examples (src/chalk.tests). test/games.sh checks the whole
   output of six short games.
 - **Never entering.** test/replay.sh checks all that's printed in three whole games that never enter the cup.
-- **Resuming.** test/resume.sh runs the command above over several sittings, with stray keys.
-  test/quit.sh checks that `quit` ends it at once, and that nothing after it is played next time.
+- **Resuming.** test/kept_game.sh runs the command above over several sittings, with stray keys.
+  It also checks that `quit` ends it at once, and that nothing after it is played next time.
 - **Typed lines.** In whole games of random orders, `chalk` and `restore` among them, the parts, places,
   practice, hours and program are compared with a diary that's kept by name, as are the singers' sheets
   and the news of who has left and joined (src/diary.tests).
