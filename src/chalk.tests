@@ -1,19 +1,6 @@
 // Chalking and restoring, as the player meets them. In town 1, Kit starts at A5.
 import ./game { Game }
-import ./session { respond }
-
-// Types each of the lines, which semicolons separate, and returns the last reply.
-fn say(edit game: Game, lines: Str) -> Text {
-  var reply = ""
-  for line in lines.split(';') { reply = respond(edit game, line)?.text else "" }
-  reply
-}
-
-fn places_of(game: Game, names: [Str]) -> List<Text> {
-  names.map(name => {
-    game.choir.members[game.choir.find(name) else panic("the test names a singer")].place.text()
-  })
-}
+import ./player { places_of, say }
 
 // In town 1, Ines (A1) and Wilf (A7) then graduate, and Mabel and Dot join.
 const first_year = "program 1 2; concert; program 2 3; concert; program 3 4; concert"

@@ -1,13 +1,7 @@
 // The County Cup as the player meets it, in the owner's own examples and words.
 import ./game { Game }
-import ./session { respond, welcome }
-
-// Types each of the lines, which semicolons separate, and returns the last reply.
-fn say(edit game: Game, lines: Str) -> Text {
-  var reply = ""
-  for line in lines.split(';') { reply = respond(edit game, line)?.text else "" }
-  reply
-}
+import ./player { say }
+import ./session { welcome }
 
 test "the first year's contest is announced with the welcome" {
   var game = Game.new(1)

@@ -3,7 +3,7 @@
 import random { Rng }
 import ./game { Game }
 import ./music { Part }
-import ./session { respond }
+import ./player { say }
 import ./songs { SongId }
 
 data Child {
@@ -17,8 +17,6 @@ data Child {
 data Diary { children: Map<Text, Child> = Map(), program: List<Int> = [], hours: Int = 6 }
 
 fn Child.part(self, song: Int) -> Part { @exceptions.get(song) else @section }
-
-fn say(edit game: Game, line: Str) -> Text { respond(edit game, line)?.text else "" }
 
 fn Diary.put(edit self, name: Text, place: Text) {
   vacated = @children[name].place

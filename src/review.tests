@@ -6,9 +6,10 @@ import ./practice { Practice }
 import ./samples { sample_choir, sample_song }
 import ./songs { Hazard, Song }
 
-fn opening(choir: Choir, song: Song = sample_song()) -> Text {
+// Reviews the song's opening. `turn` picks the wording.
+fn opening(choir: Choir, song: Song = sample_song(), turn: Size = 0) -> Text {
   performance = perform(choir.members, Practice.new(), song, 50, no_nerves(choir.members.size))
-  describe_passage(choir.members, song.id, performance.passages[0], 0)
+  describe_passage(choir.members, song.id, performance.passages[0], turn)
 }
 
 test "a passage's review says who led, who strayed and who was lost" {
@@ -138,20 +139,9 @@ test "a follower who was silent for most of a difficult passage didn't get throu
   expect opening(choir, song).contains("{told} their quick run.")
 }
 
-// The opening's review, in each of its wordings.
-fn openings(choir: Choir) -> List<Text> {
-  song = sample_song()
-  performance = perform(choir.members, Practice.new(), song, 50, no_nerves(choir.members.size))
-  List.filled_by(
-    12,
-    turn => describe_passage(choir.members, song.id, performance.passages[0], turn),
-  )
-}
-
 test "the pianist isn't alone while somebody is singing" {
-  for text in openings(sample_choir([("Ada", :soprano, 90, "A1")])) {
-    expect text.contains("Everyone held their own line.") and not text.contains("alone")
-  }
+  text = opening(sample_choir([("Ada", :soprano, 90, "A1")]), turn: each(0..12))
+  expect text.contains("Everyone held their own line.") and not text.contains("alone")
 }
 
 test "a passage with a thin line isn't a full sound" {
@@ -162,7 +152,6 @@ test "a passage with a thin line isn't a full sound" {
     ("Eve", :soprano, 90, "C7"),
   ])
   choir.assign(3, :bass, none)
-  for text in openings(choir) {
-    expect text.contains("The bass line was thin.") and not text.contains("full")
-  }
+  text = opening(choir, turn: each(0..12))
+  expect text.contains("The bass line was thin.") and not text.contains("full")
 }

@@ -3,8 +3,8 @@
 import random { Rng }
 import ./concerts { Concert }
 import ./game { Game }
+import ./player { say }
 import ./review { review }
-import ./session { respond }
 
 const classes: List<Text> = ["Bronze", "Silver", "Gold"]
 const rivals: List<Text> = ["Millbrook Juniors", "Harbor Voices", "Abbey Choristers"]
@@ -18,8 +18,6 @@ data Books {
   points: Int = 0,
   results: List<Text> = [],
 }
-
-fn say(edit game: Game, line: Str) -> Text { respond(edit game, line)?.text else "" }
 
 fn Books.piece(self) -> Int { @pieces[@pieces.size - 1] }
 

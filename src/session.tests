@@ -1,7 +1,6 @@
 import random
+import ./player { places_of, say }
 import ./songs { SongId }
-
-fn say(edit game: Game, line: Str) -> Text { respond(edit game, line)?.text else "" }
 
 test "capitals and spaces don't matter, and a blank line gets no reply" {
   var game = Game.new(1)
@@ -17,10 +16,6 @@ test "a line that makes no sense says why" {
   expect say(edit game, "song 0") == `There's no song "0". They go from 1 to 9.`
   expect say(edit game, "song") == "Write it as: song N"
   expect not say(edit game, "\u{1b}[2J").contains("\u{1b}")
-}
-
-fn place_of(game: Game, name: Str) -> Text {
-  game.choir.members[game.choir.find(name) else panic("the test names a singer")].place.text()
 }
 
 test "the player picks the program" {
@@ -41,10 +36,9 @@ test "the player assigns parts, for every song or for one" {
 test "the player arranges the rows" {
   var game = Game.new(1)
   _ = say(edit game, "stand kit ines ivo a1")
-  expect ["kit", "ines", "ivo", "esme"].map(name => place_of(game, name))
-    == ["A1", "A2", "A3", "A5"]
+  expect places_of(game, ["kit", "ines", "ivo", "esme"]) == ["A1", "A2", "A3", "A5"]
   _ = say(edit game, "swap kit wilf")
-  expect place_of(game, "kit") == "A7" and place_of(game, "wilf") == "A1"
+  expect places_of(game, ["kit", "wilf"]) == ["A7", "A1"]
 }
 
 test "an order that's refused says why, and none of it is done" {
@@ -100,7 +94,7 @@ test "an hour that would teach nothing isn't spent" {
 test "a concert needs a program, and then begins a new term" {
   var game = Game.new(1)
   expect say(edit game, "concert") == "Pick a program first, as in: program 1 2 3"
-  for line in ["program 1 6", "rehearse 6"] { _ = say(edit game, line) }
+  _ = say(edit game, "program 1 6; rehearse 6")
   reply = say(edit game, "concert")
   expect reply.starts_with("THE GAZETTE on Lantern Night (Year 1, autumn)")
   expect reply.contains("== Year 1, spring (concert 2 of 30) ==")
@@ -133,7 +127,7 @@ test "a preview is of the program unless it names songs, and changes nothing" {
 test "the history has a line for each concert" {
   var game = Game.new(1)
   expect say(edit game, "history") == "You haven't given a concert yet."
-  for line in ["program 1 6", "concert"] { _ = say(edit game, line) }
+  _ = say(edit game, "program 1 6; concert")
   score = game.past[0].score
   expect say(edit game, "history")
     == "Year 1, autumn   songs 1 6       {score} {"#".repeat(score / 3)}"
@@ -198,10 +192,7 @@ test "a game of random lines reaches its end, and its orders alone replay it" (s
 
 test "a lesson and the holidays leave a singer's place and parts as they were" {
   var game = Game.new(1)
-  for line in ["assign luca alto", "assign luca tenor in 7", "stand luca c7", "program 1 2"] {
-    _ = say(edit game, line)
-  }
-
+  _ = say(edit game, "assign luca alto; assign luca tenor in 7; stand luca c7; program 1 2")
   _ = say(edit game, each("coach luca", "concert"))
   expect say(edit game, "singer luca")
     .replace("\n", " ")
