@@ -133,7 +133,7 @@ Of the cup:
 - **What's said of the cup.** In whole games, the status, `cup`, the verdict and the final score are
   compared with a plain secretary's books, which take each song's singing from the Gazette
   (src/secretary.tests). The preview's marks, and that a win counts before newcomers join, are tested
-  by examples (src/county.tests). test/games.sh checks the whole output of six short games.
+  by examples (src/cup_session.tests). test/games.sh checks the whole output of six short games.
 - **What's said of the chalk marks,** by examples (src/chalk.tests). test/games.sh checks the whole
   output of six short games.
 - **Never entering.** test/replay.sh checks all that's printed in three whole games that never enter the cup.
@@ -143,7 +143,7 @@ Of the cup:
   practice, hours and program are compared with a diary that's kept by name, as are the singers' sheets
   and the news of who has left and joined (src/diary.tests).
 - **Names.** Every command takes every name as the roster or the rows print it, and repeating names in an
-  `assign` changes nothing (src/session.tests). test/games.sh checks the whole output of six short games,
+  `assign` changes nothing (src/names.tests). test/games.sh checks the whole output of six short games,
   with such names, silent followers and a warning.
 - **Reaching the end.** Games of random lines reach their thirtieth concert and replay the same, and
   test/play.sh plays one through the built program.

@@ -81,8 +81,3 @@ test "once the marked singers have all left, restore moves nobody, not even thei
   before = game
   expect say(edit game, "restore") == say(edit game, "rows") and game == before
 }
-
-test "the help explains both" {
-  var game = Game.new(1)
-  expect say(edit game, "help").contains(each("\n  chalk   ", "\n  restore   "))
-}

@@ -4,6 +4,7 @@ import ./chronicle { bulletin }
 import ./choir { Member }
 import ./game { Game }
 import ./music { Part }
+import ./player { say }
 import ./singers { Singer }
 
 // Counts the notes that a singer can't reach, in all five keys that a part may be written in.
@@ -116,6 +117,17 @@ test "the holiday news says what has happened, and nothing else" (seed: u64) {
     printed = text.split_text("\n- ").map(item => copy item)
     expect printed[1..].sorted() == plain_items(evening.concert.members, game).sorted()
   }
+}
+
+test "a boy who's one bad concert and a cracked voice from giving up is said to be losing heart" {
+  var game = Game.new(59), news = List<Text>()
+  for _ in 0..3 {
+    _ = say(edit game, "program 5 9")
+    news.push(say(edit game, "concert"))
+  }
+
+  expect news[2].contains("Milo has lost heart, and gives up the choir at 13.")
+  expect news[1].contains("Milo is losing heart, and needs a lesson or a good neighbor.")
 }
 
 // Nothing is rehearsed, and the songs are the newest, so children give up in most terms.

@@ -1,22 +1,7 @@
+// What each order does and replies, and whole games of typed lines.
 import random
 import ./player { places_of, say }
 import ./songs { SongId }
-
-test "capitals and spaces don't matter, and a blank line gets no reply" {
-  var game = Game.new(1)
-  expect say(edit game, "  SINGER   luca ").starts_with("Luca is 12")
-  expect respond(edit game, each("", "  ", ",")) is none
-}
-
-test "a line that makes no sense says why" {
-  var game = Game.new(1)
-  expect say(edit game, "dance") == `I don't know "dance". Type help for the commands.`
-  expect say(edit game, "singer Zed") == `Nobody in the choir is called "zed".`
-  expect say(edit game, "song 10") == `There's no song "10". They go from 1 to 9.`
-  expect say(edit game, "song 0") == `There's no song "0". They go from 1 to 9.`
-  expect say(edit game, "song") == "Write it as: song N"
-  expect not say(edit game, "\u{1b}[2J").contains("\u{1b}")
-}
 
 test "the player picks the program" {
   var game = Game.new(1)
@@ -133,12 +118,6 @@ test "the history has a line for each concert" {
     == "Year 1, autumn   songs 1 6       {score} {"#".repeat(score / 3)}"
 }
 
-test "the help and the rules fit a terminal" {
-  var game = Game.new(1)
-  text = say(edit game, each("help", "rules"))
-  expect text.contains("concert") and text.lines().all(line => line.size <= 80)
-}
-
 // Makes up a line from words that mean something now, which may or may not be a good order.
 fn any_line(game: Game, edit rng: random.Rng) -> Text {
   names = game.choir.names()
@@ -197,90 +176,4 @@ test "a lesson and the holidays leave a singer's place and parts as they were" {
   expect say(edit game, "singer luca")
     .replace("\n", " ")
     .contains("Stands at C7, and sings alto, tenor in 7.")
-}
-
-test "a boy who's one bad concert and a cracked voice from giving up is said to be losing heart" {
-  var game = Game.new(59), news = List<Text>()
-  for _ in 0..3 {
-    _ = say(edit game, "program 5 9")
-    news.push(say(edit game, "concert"))
-  }
-
-  expect news[2].contains("Milo has lost heart, and gives up the choir at 13.")
-  expect news[1].contains("Milo is losing heart, and needs a lesson or a good neighbor.")
-}
-
-test "the rules say what a cracking voice costs" {
-  var game = Game.new(1)
-  expect say(edit game, "rules")
-    .replace("\n", " ")
-    .contains(
-      "below 15 a child gives up. A boy loses a quarter of his confidence when his voice cracks."
-    )
-}
-
-test "a name may have one star straight after it, whether or not they're a star" {
-  var game = Game.new(1)
-  expect say(edit game, "singer Ines*").starts_with("Ines is 17")
-  expect say(edit game, "singer LUCA*").starts_with("Luca is 12")
-  expect say(edit game, "stand Ines Ines* C1") == "A singer can stand in only one place."
-  word = each("ines**", "zed*", "*", "*ines", "in*es")
-  expect say(edit game, "singer {word}") == "Nobody in the choir is called \"{word}\"."
-}
-
-// Each of the ways to name a singer, in each position that a name can take.
-fn lines_naming(name: Str, other: Str) -> List<Text> {
-  [
-    "singer {name}",
-    "coach {name}",
-    "assign {name} alto",
-    "assign {other},{name} tenor in 2",
-    "stand {name} {other} B2",
-    "stand {other} {name} A4",
-    "swap {name} {other}",
-    "swap {other} {name}",
-  ]
-}
-
-test "every command takes a name as the roster or the rows print it, or with a star" (seed: u64) {
-  game = Game.new(seed)
-  names = game.choir.names()
-  screen = each(screens.roster(game), screens.rows(game))
-  for at, name in names {
-    other = names[(at + 1) % names.size]
-    printed = screen.words().first_where(word => word.starts_with(name))
-      else panic("every singer is on the screen")
-    for typed in [printed, "{name}*"] {
-      for number, line in lines_naming(typed, other) {
-        var played = copy game, plainly = copy game
-        expect say(edit played, line) == say(edit plainly, lines_naming(name, other)[number])
-        expect played == plainly
-      }
-    }
-  }
-}
-
-test "a singer who's assigned twice over is named once" {
-  var game = Game.new(1)
-  expect say(edit game, "assign luca luca alto") == "Luca will sing alto in every song."
-  expect say(edit game, "assign Kit Luca Kit, Seth Luca* tenor in 2")
-    == "Kit, Luca and Seth will sing tenor in Daybreak on the North Gate."
-}
-
-test "naming singers again in an assign changes neither what's done nor what's said" (seed: u64) {
-  var game = Game.new(seed), plainly = Game.new(seed), rng = random.new(seed)
-  names = rng.sample(game.choir.names(), rng.between(1, 14))
-  var words = List<Text>()
-  for at, name in names {
-    words.push(name)
-    for _ in 0..rng.below(3) {
-      again = names[rng.below(at + 1)]
-      words.push([again, again.upper_ascii(), again + "*"][rng.below(3)])
-    }
-  }
-
-  ending = each("alto", "bass in 3")
-  reply = say(edit game, "assign {words.join(" ")} {ending}")
-  expect reply == say(edit plainly, "assign {names.join(" ")} {ending}") and game == plainly
-  expect reply.replace("\n", " ").starts_with("{listed(names)} will sing ")
 }

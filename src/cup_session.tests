@@ -1,4 +1,5 @@
-// The County Cup as the player meets it, in the owner's own examples and words.
+// The County Cup as the player meets it, by typed lines and in the owner's own examples and words.
+// cup.tests tries the contest's rules directly, with no game around them.
 import ./game { Game }
 import ./player { say }
 import ./session { welcome }
@@ -137,12 +138,4 @@ test "a cup from the first year counts in the final score" {
   reply = say(edit game, winning_year + "; program 1 2; concert".repeat(27))
   average = game.past.sum(concert => concert.score) / 30
   expect reply.contains(".\n\nAverage {average}, plus 1 for cups.\nFinal score: {average + 1}. ")
-}
-
-test "the help and the rules explain the contest" {
-  var game = Game.new(1)
-  expect say(edit game, "help").contains("\n  {each("cup", "enter", "withdraw")} ")
-  rules = say(edit game, "rules").replace("\n", " ")
-  expect rules.contains("Silver (top grade 4, Harbor Voices, first mark 225, 2 points)")
-  expect rules.contains("plus the points of every cup") and rules.contains("a tie loses")
 }
