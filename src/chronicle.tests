@@ -52,7 +52,7 @@ test "the farewell adds up the ten years as they went" (seed: u64) {
   expect text.contains("Final score: {scores.sum() / 30}.")
 }
 
-test "a child who only ever strayed isn't said to have been lost" {
+test "the news that a child gives up doesn't give a reason that's false" {
   var game = Game.new(1), text = ""
   game.obey(:assign([game.choir.find("Kit") else panic("he's a founder")], :bass, none))
   while game.choir.find("Kit") is some(kit) {

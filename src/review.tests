@@ -76,14 +76,35 @@ test "followers who can't reach a single note get one sentence for each leader, 
   )
 }
 
-test "a review has every passage, and names just the singers who strayed" (seed: u64) {
+// Returns the sentences in which this name comes before the verb.
+fn sentences_about(name: Str, verb: Str, text: Str) -> List<Text> {
+  text.split_text(". ").filter_map(sentence => {
+    (subjects, rest) = sentence.cut_text(" {verb} ")
+    is_about = rest is not none and subjects.replace(",", "").words().has(name)
+    if is_about { copy sentence } else { none }
+  })
+}
+
+fn lowered(take song: Song, semitones: Int) -> Song {
+  for edit passage in song.passages {
+    for edit line in passage.lines {
+      for edit note in line.notes { note -= semitones }
+    }
+  }
+
+  song
+}
+
+// A founder can nearly always reach some written note, so the songs are also sung too low.
+test "a review has every passage, and names each stray as following or as silent" (seed: u64) {
   game = Game.new(seed)
   members = game.choir.members
+  semitones = each(0, 18)
   var rng = random.new(seed)
   performances = game.library[3..6].map(song => {
-    var luck = no_nerves(members.size)
-    for edit passage in luck { passage = members.map(_ => rng.below(30)) }
-    perform(members, game.practice, song, 50, luck)
+    var nerves = no_nerves(members.size)
+    for edit passage in nerves { passage = members.map(_ => rng.below(30)) }
+    perform(members, game.practice, lowered(song, semitones), 50, nerves)
   })
 
   text = review(Concert { term: 0, members, performances })
@@ -91,21 +112,24 @@ test "a review has every passage, and names just the singers who strayed" (seed:
   for performance in performances {
     song = performance.song.id
     for heard in performance.passages {
-      sentences = describe_passage(members, song, heard, 0).split_text(". ").list()
+      description = describe_passage(members, song, heard, 0)
       for at, member in members {
-        told = sentences.filter(sentence => {
-          (strays, rest) = sentence.cut_text(" followed ")
-          rest is not none and strays.replace(",", "").words().has(member.singer.name)
-        })
+        followed = sentences_about(member.singer.name, "followed", description)
+        tried = sentences_about(member.singer.name, "tried to follow", description)
+        :follows(leader) = heard.sung[at].outcome else {
+          expect followed.is_empty() and tried.is_empty()
+          continue
+        }
 
-        if heard.sung[at].outcome is :follows(leader)
-            and members[leader].part(song) != member.part(song) {
-          expect told.size == 1
-          expect told[0].contains(
-            "{members[leader].singer.name} onto the {members[leader].part(song).name} line"
-          )
+        (name, part) = (members[leader].singer.name, members[leader].part(song))
+        if heard.sung[at].notes.all(note => note is none) {
+          expect followed.is_empty() and tried.size == 1
+          expect tried[0].contains("{name} on the {part.name} line")
+        } else if part != member.part(song) {
+          expect followed.size == 1 and tried.is_empty()
+          expect followed[0].contains("{name} onto the {part.name} line")
         } else {
-          expect told.is_empty()
+          expect followed.is_empty() and tried.is_empty()
         }
       }
     }
@@ -139,12 +163,12 @@ test "a follower who was silent for most of a difficult passage didn't get throu
   expect opening(choir, song).contains("{told} their quick run.")
 }
 
-test "the pianist isn't alone while somebody is singing" {
+test "no wording denies that a single singer held their line" {
   text = opening(sample_choir([("Ada", :soprano, 90, "A1")]), turn: each(0..12))
   expect text.contains("Everyone held their own line.") and not text.contains("alone")
 }
 
-test "a passage with a thin line isn't a full sound" {
+test "no wording contradicts the news that a line was thin" {
   var choir = sample_choir([
     ("Ada", :soprano, 90, "A1"),
     ("Bea", :alto, 90, "A3"),
