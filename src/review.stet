@@ -29,24 +29,53 @@ table verdict(score: Percent) -> Str {
 // One passage of a concert. `turn` picks among wordings, so that neighboring passages differ.
 data Scene { members: [Member], song: SongId, passage: read Passage, sung: [Sung], turn: Size }
 
-fn Scene.name(self, at: Size) -> Text { @members[at].singer.name }
 fn Scene.showing(self, at: Size) -> Showing { @sung[at].showing(@members[at].part(@song)) }
-fn Scene.is_heard(self, at: Size) -> Bool { @sung[at].notes.any(note => note is not none) }
 fn Scene.wording(self, choices: [Text]) -> Text { choices[@turn % choices.size] }
 
 fn Scene.names_where(self, is_named: fn(Size) -> Bool) -> List<Text> {
   var names = List<Text>()
   for at in 0..@members.size {
-    if is_named(at) { names.push(@name(at)) }
+    if is_named(at) { names.push(@members[at].singer.name) }
   }
 
   names
 }
 
-fn Scene.singing_followers(self, leader: Size, showing: Showing) -> List<Text> {
-  @names_where(
-    at => @sung[at].outcome == :follows(leader) and @is_heard(at) and @showing(at) == showing
-  )
+// What a singer's voice made of the line that they were on.
+type Sound = as_written | jumped_an_octave | left_gaps | silent
+
+fn Scene.sound(self, at: Size) -> Sound {
+  part = @sung[at].part else return :silent  // They're lost.
+  (notes, written) = (@sung[at].notes, @passage.line(part).notes)
+  if notes.all(note => note is none) { return :silent }
+  if notes.has(none) { return :left_gaps }
+  is_as_written = every beat, pitch in written { notes[beat] == pitch }
+  if is_as_written { :as_written } else { :jumped_an_octave }
+}
+
+// What came of following a leader. Each follower is named in the sentence for just one of these.
+type Following = helped | strayed | silent
+
+fn Scene.following(self, at: Size) -> Following {
+  if @sound(at) is :silent { :silent } else if @showing(at) is :leaned { :helped } else { :strayed }
+}
+
+// Returns some words for each leader who was followed in this way. `tell` is given the followers'
+// names, and the leader's name and part.
+fn Scene.for_each_leader(
+  self,
+  following: Following,
+  tell: fn(Str, Str, Part) -> Text,
+) -> List<Text> {
+  var told = List<Text>()
+  for leader, member in @members {
+    followers =
+      @names_where(at => @sung[at].outcome == :follows(leader) and @following(at) == following)
+    if followers.is_empty() { continue }
+    told.push(tell(listed(followers), member.singer.name, member.part(@song)))
+  }
+
+  told
 }
 
 // Staying on the line isn't enough. They have to sound at least half of it, and if its high or low
@@ -81,43 +110,24 @@ fn Scene.hazard_sentence(self, part: Part) -> Text? {
 }
 
 fn Scene.leading_sentence(self) -> Text? {
-  var clauses = List<Text>()
-  for leader in 0..@members.size {
-    helped = @singing_followers(leader, :leaned)
-    if not helped.is_empty() {
-      clauses.push("{@name(leader)} {@wording(["carried", "steadied", "led"])} {listed(helped)}")
-    }
-  }
+  clauses = @for_each_leader(:helped, (followers, leader, _) => {
+    "{leader} {@wording(["carried", "steadied", "led"])} {followers}"
+  })
 
   if clauses.is_empty() { none } else { clauses.join("; ") + "." }
 }
 
 fn Scene.pulling_sentences(self) -> List<Text> {
-  var sentences = List<Text>()
-  for leader, member in @members {
-    strays = @singing_followers(leader, :pulled)
-    if strays.is_empty() { continue }
+  @for_each_leader(:strayed, (followers, leader, part) => {
     verb = @wording(["followed", "drifted after", "went with", "slid after"])
-    sentences.push(
-      "{listed(strays)} {verb} {@name(leader)} onto the {member.part(@song).name} line."
-    )
-  }
-
-  sentences
+    "{followers} {verb} {leader} onto the {part.name} line."
+  })
 }
 
 fn Scene.silent_follower_sentences(self) -> List<Text> {
-  var sentences = List<Text>()
-  for leader, member in @members {
-    silent = @names_where(at => @sung[at].outcome == :follows(leader) and not @is_heard(at))
-    if silent.is_empty() { continue }
-    sentences.push(
-      "{listed(silent)} tried to follow {@name(leader)} on the {member.part(@song).name} line, "
-        + "but could not reach a single note."
-    )
-  }
-
-  sentences
+  @for_each_leader(:silent, (followers, leader, part) => {
+    "{followers} tried to follow {leader} on the {part.name} line, but could not reach a single note."
+  })
 }
 
 fn Scene.lost_sentence(self) -> Text? {
@@ -127,17 +137,10 @@ fn Scene.lost_sentence(self) -> Text? {
   "With nobody to follow, {listed(lost)} {fate}."
 }
 
-fn Scene.skipped_a_note(self, at: Size) -> Bool { @sung[at].notes.has(none) }
-
-fn Scene.moved_a_note(self, at: Size) -> Bool {
-  part = @sung[at].part else return false
-  @sung[at].notes[..] != @passage.line(part).notes.map(note => some(note))
-}
-
 fn Scene.range_sentences(self) -> List<Text> {
   var sentences = List<Text>()
-  skipping = @names_where(at => @skipped_a_note(at) and @is_heard(at))
-  moving = @names_where(at => @moved_a_note(at) and not @skipped_a_note(at))
+  skipping = @names_where(at => @sound(at) is :left_gaps)
+  moving = @names_where(at => @sound(at) is :jumped_an_octave)
   if not skipping.is_empty() {
     sentences.push("{listed(skipping)} left gaps where the notes were out of reach.")
   }
