@@ -18,7 +18,7 @@ const clash_cost = 30       // A wrong line costs this, though it adds to that l
 
 // A line is full when the voices on it add up to this, which takes one strong singer or two others.
 const full_line = 100
-pub const thin_line = 60
+const thin_line = 60
 const base_volume = 25
 
 // A note that's an octave out counts for half.
@@ -45,7 +45,7 @@ fn credit(own_part: Part, sung: Sung, passage: Passage) -> Int {
 }
 
 // How well the audience can hear one part's line, from whoever is on it.
-pub fn fullness(members: [Member], sung: [Sung], passage: Passage, part: Part) -> Percent {
+fn fullness(members: [Member], sung: [Sung], passage: Passage, part: Part) -> Percent {
   require sung.size == members.size
 
   var volume = 0
@@ -57,6 +57,14 @@ pub fn fullness(members: [Member], sung: [Sung], passage: Passage, part: Part) -
   }
 
   min(100 * volume / full_line, 100)
+}
+
+// What the Gazette and the preview both say of one part's line.
+pub type Presence = missing | thin | clear
+
+pub fn presence(members: [Member], sung: [Sung], passage: Passage, part: Part) -> Presence {
+  heard = fullness(members, sung, passage, part)
+  if heard == 0 { :missing } else if heard < thin_line { :thin } else { :clear }
 }
 
 // A passage's mark is how much of the choir was right, times how full the harmony was. The thinnest

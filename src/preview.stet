@@ -3,7 +3,7 @@ import unicode
 import ./adjudicator { Marks, adjudicate }
 import ./concerts { Performance, SungPassage, appeal, keeps_the_rules, no_nerves, perform }
 import ./game { Game, nerves }
-import ./marking { fullness, thin_line }
+import ./marking { presence }
 import ./music { Part }
 import ./review { score_line }
 import ./singing { margin }
@@ -48,8 +48,11 @@ fn cell(game: Game, song: Song, heard: SungPassage, at: Size) -> Text {
 }
 
 fn line_cell(game: Game, heard: SungPassage, part: Part) -> Text {
-  heard_well = fullness(game.choir.members, heard.sung, heard.passage, part)
-  if heard_well == 0 { "MISSING" } else if heard_well < thin_line { "thin" } else { "ok" }
+  match presence(game.choir.members, heard.sung, heard.passage, part) {
+    :missing => "MISSING"
+    :thin => "thin"
+    :clear => "ok"
+  }
 }
 
 // Singers and lines that are safe in every passage are left out.

@@ -2,7 +2,7 @@
 import ./calendar { occasion, term_name }
 import ./choir { Member }
 import ./concerts { Concert, Performance, SungPassage }
-import ./marking { fullness, thin_line }
+import ./marking { presence }
 import ./music { Part }
 import ./prose { capitalized, listed, paragraph }
 import ./singers { Percent }
@@ -158,8 +158,8 @@ fn lines_were(parts: [Part], state: Str) -> Text? {
 }
 
 fn Scene.balance_sentences(self) -> List<Text> {
-  missing = Part.all.filter(part => fullness(@members, @sung, @passage, part) == 0)
-  thin = Part.all.filter(part => 0 < fullness(@members, @sung, @passage, part) < thin_line)
+  missing = Part.all.filter(part => presence(@members, @sung, @passage, part) is :missing)
+  thin = Part.all.filter(part => presence(@members, @sung, @passage, part) is :thin)
   [lines_were(missing, "missing"), lines_were(thin, "thin")].filter_map(sentence => sentence)
 }
 
