@@ -50,7 +50,8 @@ pub fn Concert.score(self) -> Percent {
   if @performances.size < longest_program { average * short_program_percent / 100 } else { average }
 }
 
-// Each singer's luck in one song, by passage and then by position in the choir.
+// What nerves add to each singer's readiness in one song, by passage and then by position in the
+// choir.
 pub type Nerves = [List<Int>; 4]
 
 pub fn no_nerves(singers: Size) -> Nerves { [List.filled(singers, 0); 4] }
@@ -80,10 +81,10 @@ pub fn perform(
   members: [Member],
   practice: Practice,
   song: Song,
-  best_score: Percent,
+  appeal: Percent,
   nerves: Nerves,
 ) -> Performance {
-  claim result.song == song and result.appeal == best_score
+  claim result.song == song and result.appeal == appeal
   claim keeps_the_rules(members, practice, nerves, result)
 
   var passages = List<SungPassage>()
@@ -96,5 +97,5 @@ pub fn perform(
     })
   }
 
-  Performance { song, appeal: best_score, passages }
+  Performance { song, appeal, passages }
 }

@@ -40,7 +40,7 @@ const first_songs: List<(Mood, Grade)> = [
 ]
 
 // On the night, each singer's readiness is off by up to this much in each passage.
-pub const nerves = 8
+pub const max_nerves = 8
 
 pub data Leaver { singer: Singer, has_graduated: Bool }
 
@@ -81,7 +81,7 @@ spec fn is_a_program(songs: [SongId]) -> Bool {
   }
 }
 
-// Each use of chance has its own numbers in each term, so no order can reroll another's luck.
+// Each use of chance has its own numbers in each term, so no order can change what another draws.
 type Chance = children | music | nerves
 
 fn dice(seed: u64, term: Term, chance: Chance) -> Rng {
@@ -90,11 +90,11 @@ fn dice(seed: u64, term: Term, chance: Chance) -> Rng {
 
 // The nerves of a term's first, second and third song. No order changes what they're drawn from.
 fn concert_nerves(seed: u64, term: Term, singers: Size) -> List<Nerves> {
-  var luck = dice(seed, term, :nerves)
+  var rng = dice(seed, term, :nerves)
   var songs = List.filled(longest_program, no_nerves(singers))
   for edit song in songs {
     for edit passage in song {
-      for edit singer in passage { singer = luck.between(-nerves, nerves) }
+      for edit singer in passage { singer = rng.between(-max_nerves, max_nerves) }
     }
   }
 
@@ -357,8 +357,8 @@ pub fn Game.hold_concert(edit self) -> Evening {
     identical(result.concert.members, old @choir.members)
       and result.concert.performances.size == old @program.size
       and every at, performance in result.concert.performances {
-        luck = concert_nerves(@seed, old @term, old @choir.members.size)[at]
-        keeps_the_rules(result.concert.members, @practice, luck, performance)
+        nerves = concert_nerves(@seed, old @term, old @choir.members.size)[at]
+        keeps_the_rules(result.concert.members, @practice, nerves, performance)
       }
   }
 
@@ -441,10 +441,10 @@ pub fn Game.hold_concert(edit self) -> Evening {
   if @program.is_empty() { fail Refusal.no_program }
   if @is_cup_night() and not @program.has(@cup.contest().test_piece) { fail Refusal.no_test_piece }
 
-  luck = concert_nerves(@seed, @term, @choir.members.size)
+  nerves = concert_nerves(@seed, @term, @choir.members.size)
   performances = List.filled_by(@program.size, at => {
     song = @song(@program[at])
-    perform(@choir.members, @practice, song, appeal(song, @term, @past), luck[at])
+    perform(@choir.members, @practice, song, appeal(song, @term, @past), nerves[at])
   })
 
   concert = Concert { term: @term, members: @choir.members, performances }

@@ -206,7 +206,7 @@ fn passage_report(choir: [Deed], heard: SungPassage) -> List<Text> {
   report + balance_report(choir)
 }
 
-const verdicts: List<Text> = [
+const star_ratings: List<Text> = [
   "* The refreshments were excellent.",
   "** Polite applause, mostly from relatives.",
   "*** An enjoyable evening, warmly received.",
@@ -235,7 +235,7 @@ fn plain_gazette(concert: Concert) -> List<Text> {
   }
 
   overall = if concert.performances.size == 3 { total / 3 } else { total / 2 * 88 / 100 }
-  lines + ["{verdicts[[35, 50, 64, 78].count(least => overall >= least)]} Score: {overall}."]
+  lines + ["{star_ratings[[35, 50, 64, 78].count(least => overall >= least)]} Score: {overall}."]
 }
 
 fn expect_true_account(gazette: Str, concert: Concert) {
@@ -290,7 +290,7 @@ test "a review is true when all, none or just one of the singers hold their line
   members = game.choir.members
   for odd_one in 0..members.size {
     var nerves = no_nerves(members.size)
-    for at, luck in [500, -500, 500, -500] { nerves[at] = members.map(_ => luck) }
+    for at, drawn in [500, -500, 500, -500] { nerves[at] = members.map(_ => drawn) }
     nerves[2][odd_one] = -500
     nerves[3][odd_one] = 500
     performances =

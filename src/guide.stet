@@ -1,7 +1,7 @@
 // The rules, as the player reads them.
 import ./concerts { mood_bonus, short_program_percent, stale_terms }
 import ./cup { Class, heavy_defeat, late_withdrawal_cost, rival_rise, winner_reputation }
-import ./game { hours_per_term, nerves }
+import ./game { hours_per_term, max_nerves }
 import ./growth { leaving_age, quitting_confidence }
 import ./practice { sectional_gain, together_gain }
 import ./prose { listed, paragraph }
@@ -16,7 +16,7 @@ pub fn rules() -> Text {
     "EACH TERM. Look at the songs, pick a program, and preview it. Assign parts and arrange the rows "
       + "as often as you like, spend your {hours_per_term} hours, and give the concert.",
     "HOLDING A LINE. A singer's readiness is three quarters of their strength, plus half of what they "
-      + "know of that part of that song, give or take {nerves} for nerves. A changing voice and notes "
+      + "know of that part of that song, give or take {max_nerves} for nerves. A changing voice and notes "
       + "out of range lower it. If it reaches the passage's difficulty, they hold their line, "
       + "unless they'd have to leave out most of its notes.",
     "FOLLOWING. Anyone else copies the loudest singer who's holding a line in the eight places around "

@@ -2,7 +2,7 @@
 import unicode
 import ./adjudicator { Marks, adjudicate }
 import ./concerts { Performance, SungPassage, appeal, keeps_the_rules, no_nerves, perform }
-import ./game { Game, nerves }
+import ./game { Game, max_nerves }
 import ./marking { presence }
 import ./music { Part }
 import ./review { score_line }
@@ -29,7 +29,11 @@ pub fn forecast(game: Game, song: Song) -> Performance {
 fn outcome_label(game: Game, song: Song, heard: SungPassage, at: Size) -> Text {
   member = game.choir.members[at]
   match heard.sung[at].outcome {
-    :holds => if margin(member, game.practice, song, heard.passage) < nerves { "ok?" } else { "ok" }
+    :holds => if margin(member, game.practice, song, heard.passage) < max_nerves {
+      "ok?"
+    } else {
+      "ok"
+    }
     :lost => "LOST"
     :follows(position) => {
       leader = game.choir.members[position]

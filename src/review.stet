@@ -18,7 +18,7 @@ table impressions(mark: Percent) -> [Text; 4] {
   else     => ["It fell apart.", "An ordeal for everyone.", "A shipwreck.", "Best forgotten."]
 }
 
-table verdict(score: Percent) -> Str {
+table star_rating(score: Percent) -> Str {
   78..=100 => "***** A night that the town will talk about for years."
   64..=77  => "**** A fine concert, and a long ovation."
   50..=63  => "*** An enjoyable evening, warmly received."
@@ -201,5 +201,5 @@ pub fn review(concert: Concert) -> Text {
     }
   }
 
-  text + "\n{verdict(concert.score())} Score: {concert.score()}."
+  text + "\n{star_rating(concert.score())} Score: {concert.score()}."
 }

@@ -72,6 +72,11 @@ fn can_voice(member: Member, line: Line) -> Bool {
   2 * voice_line(member, line).count(note => note is not none) >= notes_per_line
 }
 
+// How strongly a neighbor draws a listener. The fields are compared in this order.
+data Pull { loudness: Int, is_same_part: Bool }
+
+Pull is Ordered
+
 // Returns the sure singer whom this one hears loudest. It doesn't matter what they're singing,
 // except that in a tie, the listener's own part wins.
 fn loudest_neighbor(members: [Member], is_sure: [Bool], song: Song, listener: Member) -> Size? {
@@ -94,12 +99,12 @@ fn loudest_neighbor(members: [Member], is_sure: [Bool], song: Song, listener: Me
     }
   }
 
-  var loudest: Size? = none, best = (0, false)
+  var loudest: Size? = none, strongest = Pull { loudness: 0, is_same_part: false }
   for at, member in members {
     invariant if loudest is some(leader) {
       leader < at
-        and best.0 == loudness(members[leader], listener)
-        and best.1 == (members[leader].part(song.id) == listener.part(song.id))
+        and strongest.loudness == loudness(members[leader], listener)
+        and strongest.is_same_part == (members[leader].part(song.id) == listener.part(song.id))
         and every other in 0..at {
           not (is_sure[other] and drowns_out(members[other], members[leader], listener, song.id))
         }
@@ -107,10 +112,14 @@ fn loudest_neighbor(members: [Member], is_sure: [Bool], song: Song, listener: Me
 
     heard = carry(member.place, listener.place)
     if not is_sure[at] or heard == 0 { continue }
-    pull = (heard * member.singer.strength(), member.part(song.id) == listener.part(song.id))
-    if loudest is none or pull > best {
+    pull = Pull {
+      loudness: heard * member.singer.strength(),
+      is_same_part: member.part(song.id) == listener.part(song.id),
+    }
+
+    if loudest is none or pull > strongest {
       loudest = at
-      best = pull
+      strongest = pull
     }
   }
 
@@ -229,7 +238,7 @@ pub spec fn sings_the_written_notes(members: [Member], passage: Passage, sung: [
   }
 }
 
-// Returns what each member sang, in the same order. `nerves` is each one's luck in this passage.
+// Returns what each member sang, in the same order. `nerves` is added to each one's readiness.
 pub fn sing_passage(
   members: [Member],
   practice: Practice,

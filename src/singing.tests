@@ -3,8 +3,8 @@ import ./samples { sample_choir, sample_song }
 
 fn sing(choir: Choir, practice: Practice = Practice.new(), nerves: Int = 0) -> List<Sung> {
   song = sample_song()
-  luck = List.filled(choir.members.size, nerves)
-  sing_passage(choir.members, practice, song, song.passages[0], luck)
+  drawn = List.filled(choir.members.size, nerves)
+  sing_passage(choir.members, practice, song, song.passages[0], drawn)
 }
 
 test "a weak singer copies a strong neighbor who sings another line" {
