@@ -34,5 +34,6 @@ pub fn term_name(term: Term) -> Text { "Year {year(term)}, {season(term).name}" 
 // The County Cup is judged in summer, when it's too late to enter, or to withdraw for free.
 pub fn is_cup_term(term: Term) -> Bool { season(term) is :summer }
 
-// The occasions come around every three years, so the player can plan ahead.
+// The occasions come around every three years, so the player can plan ahead. The `+ 1` gives year
+// 10 the last occasion of each season, so that the game ends on the Leavers' Evening.
 pub fn occasion(term: Term) -> Occasion { occasions(season(term))[(year(term) + 1) % 3] }

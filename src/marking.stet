@@ -81,5 +81,6 @@ pub fn mark_passage(members: [Member], sung: [Sung], song: SongId, passage: Pass
   if earned <= 0 { return 0 }
   lines = Part.all.map(part => fullness(members, sung, passage, part))
   thinnest = lines.min() else panic("there are four parts")
-  earned * (lines.sum() + thinnest) / (weight * 500)
+  best_harmony = 100 * (lines.size + 1)  // Every line is 100% full, and the thinnest counts again.
+  earned * (lines.sum() + thinnest) / (weight * best_harmony)
 }

@@ -18,6 +18,10 @@ const boys_names: List<Text> = [
   "Tomas", "Uri", "Vik", "Wilf", "Yusuf", "Zeb",
 ]
 
+// A newcomer isn't named after anyone in the choir, or any of this many recent leavers. Older names
+// have to come around again: each list has 42, and these 20 and a choir of 18 leave at least four.
+const remembered_leavers = 20
+
 // Steady learners are the commonest, and naturals are rare.
 const talents: List<Talent> = [
   :slow,
@@ -100,7 +104,7 @@ pub fn recruit(choir: Choir, reputation: Percent, former_names: [Text], edit rng
     parts.sort_by(part => choir.members.count(member => member.singer.voice.adult == part))
   }
 
-  taken = choir.names() + former_names.last_items(20)
+  taken = choir.names() + former_names.last_items(remembered_leavers)
   var singer = new_singer(rng.between(9, 13), parts[0], taken, edit rng)
   singer.ear = adjusted(singer.ear, reputation / 5)
   singer
