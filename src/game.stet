@@ -13,15 +13,12 @@ import ./cup {
   Cup, Verdict, beats_the_mark, is_first_year, is_next_year, late_withdrawal_cost,
   winner_reputation,
 }
-import ./growth {
-  News, accounts_for_everyone, gives_up_only_if_at_risk, keeps_nobody_too_long, pass_term,
-  reuses_no_id, warns_of_all_at_risk,
-}
+import ./growth { Leaver, News, keeps_the_holiday_rules, leavers, pass_term, warns_of_all_at_risk }
 import ./music { Part }
 import ./practice { Practice, attends, known_after }
 import ./recruits { founding_choir }
 import ./risers { Place, places_per_row }
-import ./singers { Percent, Singer, adjusted }
+import ./singers { Percent, adjusted }
 import ./songs { Grade, Mood, Song, SongId }
 
 pub const hours_per_term = 6
@@ -41,8 +38,6 @@ const first_songs: List<(Mood, Grade)> = [
 
 // On the night, each singer's readiness is off by up to this much in each passage.
 pub const max_nerves = 8
-
-pub data Leaver { singer: Singer, has_graduated: Bool }
 
 pub type Game {
   pub readonly seed: u64,
@@ -388,21 +383,20 @@ pub fn Game.hold_concert(edit self) -> Evening {
       and @library[@library.size - 1].mood == occasion(@term).mood
   }
 
-  // Those who stay are a term older, and keep their places and parts. The rest are in the news.
-  claim if succeeds and old @term < 29 {
-    accounts_for_everyone(old @choir.members, @choir.members, result.news, old @term)
-      and reuses_no_id(old @choir.members, old @choir.admitted, @choir.members)
+  // The holidays go by their rules, and there are none after the last concert.
+  claim if succeeds {
+    if old @term < 29 {
+      keeps_the_holiday_rules(
+        old @choir.members,
+        old @choir.admitted,
+        @choir.members,
+        result.news,
+        old @term,
+      )
+    } else {
+      result.news.is_empty()
+    }
   }
-
-  // Whoever is due to graduate or give up does leave.
-  claim if succeeds and old @term < 29 {
-    keeps_nobody_too_long(old @choir.admitted, @choir.members, old @term)
-  }
-
-  // Only those at risk give up, and the news warns of all who'll be at risk next term. No order
-  // lowers anyone's confidence in between, so nobody gives up without a warning.
-  claim if succeeds { gives_up_only_if_at_risk(old @choir.members, result.news) }
-  claim if succeeds and old @term < 29 { warns_of_all_at_risk(result.news, @choir.members) }
 
   // The adjudicator hears just an entered choir's summer concert, and judges that very singing
   // against the contest that was announced. No earlier verdict is lost or changed.
@@ -467,11 +461,13 @@ pub fn Game.hold_concert(edit self) -> Evening {
 fn Game.begin_term(edit self, last_concert: Concert, verdict: Verdict?) -> List<News> {
   proved require if verdict is some(judged) { judged.contest == @cup.contest() }
   proved require identical(@choir.members, last_concert.members)
-  claim accounts_for_everyone(last_concert.members, @choir.members, result, last_concert.term)
-  claim reuses_no_id(last_concert.members, old @choir.admitted, @choir.members)
-  claim keeps_nobody_too_long(old @choir.admitted, @choir.members, last_concert.term)
-  claim gives_up_only_if_at_risk(last_concert.members, result)
-  claim warns_of_all_at_risk(result, @choir.members)
+  claim keeps_the_holiday_rules(
+    last_concert.members,
+    old @choir.admitted,
+    @choir.members,
+    result,
+    last_concert.term,
+  )
   claim @hours_left == 6
   claim @library.size == old @library.size + 1 and (old @library).is_prefix_of(@library)
   claim @library[@library.size - 1].mood == occasion(@term).mood
@@ -492,10 +488,6 @@ fn Game.begin_term(edit self, last_concert: Concert, verdict: Verdict?) -> List<
 
   former_names = @leavers.map(leaver => leaver.singer.name)
   news = pass_term(edit @choir, last_concert, @reputation, former_names, edit children)
-  for item in news {
-    if item is :graduated(singer) { @leavers.push(Leaver { singer, has_graduated: true }) }
-    if item is :gave_up(singer) { @leavers.push(Leaver { singer, has_graduated: false }) }
-  }
-
+  @leavers.append(leavers(news))
   news
 }

@@ -22,6 +22,17 @@ pub type News =
   | losing_heart(Singer)
   | last_year(Singer)
 
+pub data Leaver { singer: Singer, has_graduated: Bool }
+
+// Those who have left, in the order of the news.
+pub fn leavers(news: [News]) -> List<Leaver> {
+  news.filter_map(item => match item {
+    :graduated(singer) => Leaver { singer, has_graduated: true }
+    :gave_up(singer) => Leaver { singer, has_graduated: false }
+    else => none
+  })
+}
+
 // The year at whose end a singer will graduate, if they stay.
 pub fn final_year(singer: Singer, term: Term) -> Int {
   age_after_summer = (singer.age_in_terms + terms_per_year - term % terms_per_year) / terms_per_year
@@ -95,12 +106,7 @@ spec fn has_left(before: Singer, item: News, term: Term) -> Bool {
 }
 
 // Everyone who sang in this term has either stayed or left.
-pub spec fn accounts_for_everyone(
-  before: [Member],
-  after: [Member],
-  news: [News],
-  term: Term,
-) -> Bool {
+spec fn accounts_for_everyone(before: [Member], after: [Member], news: [News], term: Term) -> Bool {
   every earlier in before {
     (any member in after { has_stayed(earlier, member) })
       or (any item in news { has_left(earlier.singer, item, term) })
@@ -108,7 +114,7 @@ pub spec fn accounts_for_everyone(
 }
 
 // An id that was given out before still belongs to the same child, so their practice is their own.
-pub spec fn reuses_no_id(before: [Member], admitted: Int, after: [Member]) -> Bool {
+spec fn reuses_no_id(before: [Member], admitted: Int, after: [Member]) -> Bool {
   every member in after {
     Int(member.id) >= admitted or any earlier in before { has_stayed(earlier, member) }
   }
@@ -120,7 +126,7 @@ spec fn may_stay(singer: Singer, term: Term) -> Bool {
 }
 
 // Nobody who sang in this term is still in the choir when they should have left.
-pub spec fn keeps_nobody_too_long(admitted: Int, after: [Member], term: Term) -> Bool {
+spec fn keeps_nobody_too_long(admitted: Int, after: [Member], term: Term) -> Bool {
   every member in after { Int(member.id) >= admitted or may_stay(member.singer, term) }
 }
 
@@ -135,8 +141,9 @@ pub spec fn warns_of_all_at_risk(news: [News], members: [Member]) -> Bool {
   }
 }
 
-// Whoever gives up went into the concert with a confidence of 25 or less.
-pub spec fn gives_up_only_if_at_risk(before: [Member], news: [News]) -> Bool {
+// Whoever gives up went into the concert with a confidence of 25 or less. The news before warned of
+// all those, and no order lowers anyone's confidence, so nobody gives up without a warning.
+spec fn gives_up_only_if_at_risk(before: [Member], news: [News]) -> Bool {
   every item in news {
     if item is :gave_up(singer) {
       any earlier in before {
@@ -144,6 +151,104 @@ pub spec fn gives_up_only_if_at_risk(before: [Member], news: [News]) -> Bool {
       }
     }
   }
+}
+
+// All that the holidays promise. `before` is the choir that sang in this term, and `admitted` is
+// how many children had joined by then.
+pub spec fn keeps_the_holiday_rules(
+  before: [Member],
+  admitted: Int,
+  after: [Member],
+  news: [News],
+  term: Term,
+) -> Bool {
+  accounts_for_everyone(before, after, news, term)
+    and reuses_no_id(before, admitted, after)
+    and keeps_nobody_too_long(admitted, after, term)
+    and warns_of_all_at_risk(news, after)
+    and gives_up_only_if_at_risk(before, news)
+}
+
+// Returns the news that this singer leaves, or none if they stay.
+fn departure(singer: Singer, is_new_year: Bool) -> News? {
+  if is_new_year and singer.age() >= leaving_age { return :graduated(singer) }
+  if singer.confidence < quitting_confidence { return :gave_up(singer) }
+  none
+}
+
+fn add_stayer_news(edit news: List<News>, before: Singer, singer: Singer, is_new_year: Bool) {
+  if singer.stage() != before.stage() { news.push(:voice_changed(singer)) }
+  if singer.is_star() and not before.is_star() { news.push(:became_star(singer)) }
+  if singer.confidence <= worrying_confidence { news.push(:losing_heart(singer)) }
+  if is_new_year and singer.age() == leaving_age - 1 { news.push(:last_year(singer)) }
+}
+
+// Makes everyone a term older, and lets go of those who then leave.
+fn age_choir(edit choir: Choir, concert: Concert) -> List<News> {
+  proved require identical(choir.members, concert.members)
+  claim keeps_the_holiday_rules(
+    concert.members, choir.admitted, choir.members, result, concert.term,
+  )
+  claim choir.admitted == old choir.admitted and choir.members.size <= old choir.members.size
+
+  is_new_year = season(concert.term) is :summer
+  var news = List<News>()
+
+  // This goes backward so that a leaver doesn't shift those who are still to come, whose positions
+  // have to match the concert's. It also puts the newest member first in the news, and that order
+  // decides which leavers' names are free for newcomers, so changing it would change kept games.
+  for at in reverse 0..concert.members.size {
+    invariant every waiting in 0..at { identical(choir.members[waiting], concert.members[waiting]) }
+
+    // The rules hold of those who have been dealt with so far.
+    invariant keeps_the_holiday_rules(
+      concert.members[at..],
+      choir.admitted,
+      choir.members[at..],
+      news,
+      concert.term,
+    )
+
+    before = concert.members[at].singer
+    singer = grown(before, showings(concert, at))
+    if departure(singer, is_new_year) is some(item) {
+      news.push(item)
+      choir.release(at)
+    } else {
+      add_stayer_news(edit news, before, singer, is_new_year)
+      choir.update(at, singer)
+    }
+  }
+
+  news
+}
+
+// Recruits until the choir has `size` singers, and returns the news of who has joined.
+fn fill_choir(
+  edit choir: Choir,
+  size: Size,
+  reputation: Percent,
+  former_names: [Text],
+  edit rng: Rng,
+) -> List<News> {
+  claim choir.members.size == max(size, old choir.members.size)
+  claim choir.admitted >= old choir.admitted
+  claim every item in result { item is :joined(_) }
+
+  // Nobody is disturbed, and a newcomer has a new id and needs no warning.
+  claim every at, before in old choir.members { identical(choir.members[at], before) }
+  claim every at in old choir.members.size..choir.members.size {
+    Int(choir.members[at].id) >= old choir.admitted and choir.members[at].singer.confidence > 25
+  }
+
+  var news = List<News>()
+  while choir.members.size < size {
+    singer = recruit(choir, reputation, former_names, edit rng)
+    news.push(:joined(singer))
+    choir.admit(singer)
+  }
+
+  news
 }
 
 // `choir` is the one that gave the concert. `former_names` are those of earlier leavers.
@@ -154,71 +259,21 @@ pub fn pass_term(
   former_names: [Text],
   edit rng: Rng,
 ) -> List<News> {
-  require choir.members.size == concert.members.size
   proved require identical(choir.members, concert.members)
-  claim accounts_for_everyone(concert.members, choir.members, result, concert.term)
-  claim reuses_no_id(concert.members, old choir.admitted, choir.members)
-  claim keeps_nobody_too_long(old choir.admitted, choir.members, concert.term)
+  claim keeps_the_holiday_rules(
+    concert.members,
+    old choir.admitted,
+    choir.members,
+    result,
+    concert.term,
+  )
   claim choir.admitted >= old choir.admitted
-  claim warns_of_all_at_risk(result, choir.members)
-  claim gives_up_only_if_at_risk(concert.members, result)
 
   // However badly it goes, there's a choir for the next concert.
   claim 12 <= choir.members.size <= max(19, old choir.members.size)
 
-  is_new_year = season(concert.term) is :summer
-  var news = List<News>(), avoided_names = copy former_names
-  for at in reverse 0..concert.members.size {
-    invariant every waiting in 0..at { identical(choir.members[waiting], concert.members[waiting]) }
-
-    // Everyone who has been kept so far sang in the concert.
-    invariant every done in at..choir.members.size {
-      any earlier in concert.members { has_stayed(earlier, choir.members[done]) }
-    }
-
-    invariant every done in at..concert.members.size {
-      (any now in at..choir.members.size { has_stayed(concert.members[done], choir.members[now]) })
-        or (any item in news { has_left(concert.members[done].singer, item, concert.term) })
-    }
-
-    // Nobody who has been kept so far is due to leave.
-    invariant every done in at..choir.members.size {
-      may_stay(choir.members[done].singer, concert.term)
-    }
-
-    // Everyone who has been kept so far is in the news if they need a warning.
-    invariant every done in at..choir.members.size {
-      choir.members[done].singer.confidence > 25 or warns_of(news, choir.members[done].singer.name)
-    }
-
-    before = concert.members[at].singer
-    singer = grown(before, showings(concert, at))
-    is_graduating = is_new_year and singer.age() >= leaving_age
-    if is_graduating or singer.confidence < quitting_confidence {
-      news.push(if is_graduating { :graduated(singer) } else { :gave_up(singer) })
-      avoided_names.push(singer.name)
-      choir.release(at)
-      continue
-    }
-
-    if singer.stage() != before.stage() { news.push(:voice_changed(singer)) }
-    if singer.is_star() and not before.is_star() { news.push(:became_star(singer)) }
-    if singer.confidence <= worrying_confidence { news.push(:losing_heart(singer)) }
-    if is_new_year and singer.age() == leaving_age - 1 { news.push(:last_year(singer)) }
-    choir.update(at, singer)
-  }
-
-  while choir.members.size < wanted_size(is_new_year, reputation) {
-    // A newcomer undoes nothing that the loop above established.
-    invariant accounts_for_everyone(concert.members, choir.members, news, concert.term)
-    invariant reuses_no_id(concert.members, old choir.admitted, choir.members)
-    invariant keeps_nobody_too_long(old choir.admitted, choir.members, concert.term)
-    invariant choir.admitted >= old choir.admitted
-
-    singer = recruit(choir, reputation, avoided_names, edit rng)
-    news.push(:joined(singer))
-    choir.admit(singer)
-  }
-
-  news
+  news = age_choir(edit choir, concert)
+  avoided_names = former_names + leavers(news).map(leaver => leaver.singer.name)
+  size = wanted_size(season(concert.term) is :summer, reputation)
+  news + fill_choir(edit choir, size, reputation, avoided_names, edit rng)
 }
