@@ -5,7 +5,7 @@ import random { Rng }
 import ./adjudicator { are_earned }
 import ./calendar { Term, is_cup_term, occasion, season, term_count, year }
 import ./chalk { Chalk }
-import ./choir { Choir, SingerId, has_same_parts, is_assigned }
+import ./choir { Choir, Member, SingerId, has_same_parts, is_assigned }
 import ./composer { compose, new_title }
 import ./concerts {
   Concert, Nerves, PastConcert, appeal, keeps_the_rules, longest_program, no_nerves, perform,

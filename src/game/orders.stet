@@ -73,103 +73,22 @@ spec fn Game.allows(self, order: Order) -> Bool {
   }
 }
 
-spec fn is_along(first: Place, steps: Int, place: Place) -> Bool {
-  place.row == first.row and place.column == first.column + steps
-}
-
 pub fn Game.obey(edit self, order: Order) {
   // Every order that the rules allow is obeyed, and one that's refused costs nothing.
   claim succeeds == (old self).allows(order)
   claim if fails { identical(self, old self) }
 
-  // Only a rehearsal touches what anyone has rehearsed, so a change of part never does.
-  claim order is :rehearse(_, _) or identical(@practice, old @practice)
+  // One that's obeyed does just what it should. Each subject's rules are below.
+  claim if succeeds { hours_follow_order(old self, order, self) }
+  claim if succeeds { practice_follows_order(old self, order, self) }
+  claim if succeeds { singers_follow_order(old self, order, self) }
+  claim if succeeds { places_follow_order(old self, order, self) }
+  claim if succeeds { program_follows_order(old self, order, self) }
+  claim if succeeds { entry_follows_order(old self, order, self) }
 
-  // A rehearsal teaches only its own song, and only the part that each singer has in it now.
-  claim every singer: SingerId, song: SongId, part: Part {
-    @practice.of(singer, song, part) == (old @practice).of(singer, song, part)
-      or (order is :rehearse(rehearsed, _)
-        and rehearsed == song
-        and any member in @choir.members { member.id == singer and member.part(song) == part })
-  }
-
-  // It adds one hour's worth to what they knew of that part.
-  claim if succeeds and order is :rehearse(song, section) {
-    every member in @choir.members {
-      part = member.part(song)
-      @practice.of(member.id, song, part)
-        == known_after((old @practice).of(member.id, song, part), part, section)
-    }
-  }
-
-  // Each rehearsal or lesson takes an hour that was left, and nothing else takes any time.
-  claim if succeeds and order is :rehearse(_, _) | :coach(_) {
-    old @hours_left >= 1 and @hours_left == old @hours_left - 1
-  } else {
-    @hours_left == old @hours_left
-  }
-
-  // Nobody joins or leaves, and only a lesson changes a singer.
-  claim @choir.members.size == old @choir.members.size
-  claim every at, before in old @choir.members {
-    is_coached = succeeds and order == :coach(at)
-    @choir.members[at].id == before.id
-      and @choir.members[at].singer
-        == if is_coached { before.singer.coached() } else { before.singer }
-  }
-
-  // Parts change only for those who are assigned one, and only in the songs that it's for.
-  claim every at, before in old @choir.members {
-    if succeeds and order is :assign(singers, part, song) and singers.has(at) {
-      is_assigned(before, @choir.members[at], part, song)
-    } else {
-      has_same_parts(before, @choir.members[at])
-    }
-  }
-
-  // Singers stand where they're told to, and anyone else moves only to make room for them. Who
-  // moves for `restore` is claimed below.
-  claim if succeeds and order is :stand(singers, first) {
-    every step, at in singers { is_along(first, step, @choir.members[at].place) }
-  }
-
-  claim every at, before in old @choir.members {
-    @choir.members[at].place == before.place
-      or order is :restore
-      or (order is :stand(singers, first)
-        and (singers.has(at)
-          or (before.place.row == first.row
-            and 0 <= before.place.column - first.column < singers.size)))
-  }
-
-  // The marks are where everyone stood at the last `chalk`, and `restore` sends them back there.
-  claim if succeeds and order is :chalk {
-    @chalk is some(chalk) and chalk.shows(old @choir.members)
-  } else {
-    identical(@chalk, old @chalk)
-  }
-
-  claim if succeeds and order is :restore {
-    @chalk is some(chalk) and chalk.is_restored(old @choir.members, @choir.members)
-  }
-
-  // The program is the last one that the player picked, and no order touches the library or the
-  // past.
-  claim @program == if succeeds and order is :program(songs) { songs } else { old @program }
+  // No order touches the library or the past.
   claim @library == old @library and @past == old @past
   claim @term == old @term and @seed == old @seed
-
-  // The choir is entered just when the player says so, and no order changes what it's up against.
-  claim @cup.is_entered
-    == if succeeds and order is :enter | :withdraw { order is :enter } else { old @cup.is_entered }
-  claim @cup.contests == old @cup.contests and @cup.verdicts == old @cup.verdicts
-
-  // Only a withdrawal in summer costs any reputation.
-  claim if succeeds and order is :withdraw and @term % 3 == 2 {
-    @reputation == max(old @reputation - 5, 0)
-  } else {
-    @reputation == old @reputation
-  }
 
   if @refusal(order) is some(reason) { fail reason }
   if order.takes_an_hour() { @hours_left -= 1 }
@@ -189,4 +108,93 @@ pub fn Game.obey(edit self, order: Order) {
       if is_cup_term(@term) { @reputation = adjusted(@reputation, -late_withdrawal_cost) }
     }
   }
+}
+
+// Each rehearsal or lesson takes an hour that was left, and nothing else takes any time.
+spec fn hours_follow_order(before: Game, order: Order, after: Game) -> Bool {
+  if order is :rehearse(_, _) | :coach(_) {
+    before.hours_left >= 1 and after.hours_left == before.hours_left - 1
+  } else {
+    after.hours_left == before.hours_left
+  }
+}
+
+// Only a rehearsal touches what anyone has rehearsed, so a change of part never does. It adds one
+// hour's worth to the part that each singer now has in its song, and teaches nothing else.
+spec fn practice_follows_order(before: Game, order: Order, after: Game) -> Bool {
+  :rehearse(song, section) = order else return identical(after.practice, before.practice)
+  adds_an_hour = every member in after.choir.members {
+    part = member.part(song)
+    after.practice.of(member.id, song, part)
+      == known_after(before.practice.of(member.id, song, part), part, section)
+  }
+
+  adds_an_hour and every singer: SingerId, any_song: SongId, part: Part {
+    after.practice.of(singer, any_song, part) == before.practice.of(singer, any_song, part)
+      or (any_song == song
+        and any member in after.choir.members { member.id == singer and member.part(song) == part })
+  }
+}
+
+// Nobody joins or leaves, and only a lesson changes a singer. Parts change only for those who are
+// assigned one, and only in the songs that it's for.
+spec fn singers_follow_order(before: Game, order: Order, after: Game) -> Bool {
+  after.choir.members.size == before.choir.members.size and every at, was in before.choir.members {
+    now = after.choir.members[at]
+    now.id == was.id
+      and now.singer == (if order == :coach(at) { was.singer.coached() } else { was.singer })
+      and if order is :assign(singers, part, song) and singers.has(at) {
+        is_assigned(was, now, part, song)
+      } else {
+        has_same_parts(was, now)
+      }
+  }
+}
+
+// The marks are where everyone stood at the last `chalk`, and `restore` sends them back there.
+// Only that and `stand` move anyone.
+spec fn places_follow_order(before: Game, order: Order, after: Game) -> Bool {
+  (was, now) = (before.choir.members, after.choir.members)
+  are_marks_right = if order is :chalk {
+    after.chalk is some(chalk) and chalk.shows(was)
+  } else {
+    identical(after.chalk, before.chalk)
+  }
+
+  are_marks_right and now.size == was.size and match order {
+    :stand(singers, first) => is_lined_up(was, singers, first, now)
+    :restore => after.chalk is some(chalk) and chalk.is_restored(was, now)
+    else => every at, member in was { now[at].place == member.place }
+  }
+}
+
+// These singers stand side by side from `first`, and anyone else moves only to make room for them.
+spec fn is_lined_up(before: [Member], singers: [Size], first: Place, after: [Member]) -> Bool {
+  are_in_place = every step, at in singers {
+    at < after.size
+      and after[at].place.row == first.row
+      and after[at].place.column == first.column + step
+  }
+
+  are_in_place and after.size == before.size and every at, member in before {
+    after[at].place == member.place
+      or singers.has(at)
+      or (member.place.row == first.row and 0 <= member.place.column - first.column < singers.size)
+  }
+}
+
+// The program is the last one that the player picked.
+spec fn program_follows_order(before: Game, order: Order, after: Game) -> Bool {
+  after.program == if order is :program(songs) { songs } else { before.program }
+}
+
+// The choir is entered just when the player says so, and no order changes what it's up against.
+// Only a withdrawal in summer costs any reputation.
+spec fn entry_follows_order(before: Game, order: Order, after: Game) -> Bool {
+  is_entered = if order is :enter | :withdraw { order is :enter } else { before.cup.is_entered }
+  cost = if order is :withdraw and before.term % 3 == 2 { 5 } else { 0 }
+  after.cup.is_entered == is_entered
+    and after.cup.contests == before.cup.contests
+    and after.cup.verdicts == before.cup.verdicts
+    and after.reputation == max(before.reputation - cost, 0)
 }
