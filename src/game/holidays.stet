@@ -1,25 +1,12 @@
 // From one term's concert to the start of the next.
 part of game
 
+// `@term` is already the new term. `verdict` is that of the last concert, if it was judged.
 fn Game.begin_term(edit self, last_concert: Concert, verdict: Verdict?) -> List<News> {
   proved require if verdict is some(judged) { judged.contest == @cup.contest() }
-  proved require identical(@choir.members, last_concert.members)
-  claim keeps_the_holiday_rules(
-    last_concert.members,
-    old @choir.admitted,
-    @choir.members,
-    result,
-    last_concert.term,
-  )
-  claim @hours_left == 6
-  claim @library.size == old @library.size + 1 and (old @library).is_prefix_of(@library)
-  claim @library[@library.size - 1].mood == occasion(@term).mood
+  proved require identical(@choir.members, last_concert.members) and @term == last_concert.term + 1
+  claim begins_the_term(old self, verdict, result, self)
   claim @cup.verdicts == old @cup.verdicts
-  claim if @term % 3 == 0 {
-    is_next_year(@cup, old @cup.contests, verdict, @library)
-  } else {
-    @cup == old @cup
-  }
 
   var children = dice(@seed, @term, :children), music = dice(@seed, @term, :music)
   @hours_left = hours_per_term
@@ -33,4 +20,25 @@ fn Game.begin_term(edit self, last_concert: Concert, verdict: Verdict?) -> List<
   news = pass_term(edit @choir, last_concert, @reputation, former_names, edit children)
   @leavers.append(leavers(news))
   news
+}
+
+// The new term has six hours, and one more song in the mood of its occasion. The choir has been
+// through the holidays, and the contest and the entry stand until a new year begins.
+spec fn begins_the_term(before: Game, verdict: Verdict?, news: [News], after: Game) -> Bool {
+  (was, now) = (before.choir, after.choir)
+  after.term >= 1
+    and after.hours_left == 6
+    and after.library.size == before.library.size + 1
+    and before.library.is_prefix_of(after.library)
+    and after.library[after.library.size - 1].mood == occasion(after.term).mood
+    and keeps_the_holiday_rules(was.members, was.admitted, now.members, news, after.term - 1)
+    and if after.term % 3 == 0 {
+      is_next_year(after.cup, before.cup.contests, verdict, after.library)
+    } else {
+      keeps_the_contest(before.cup, after.cup)
+    }
+}
+
+spec fn keeps_the_contest(before: Cup, after: Cup) -> Bool {
+  after.contests == before.contests and after.is_entered == before.is_entered
 }
