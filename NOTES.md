@@ -47,7 +47,8 @@ The `rules` command gives the player the main numbers.
 - A blank line follows the welcome and each reply, the last one included.
 
 ### Songs and singers
-- The library starts with nine songs. Each part of a song has one difficult passage, or two from grade 4.
+- The library starts with nine songs.
+- Each part of a song has one difficult passage, or two from grade 4.
 - A boy's voice breaks over three terms, and a girl's wobbles for one.
 - When a voice changes, the news suggests another part only if it would fit better, and never for a wobble.
 - Newcomers are 9 to 13, and get the part that fits them best and a free place. Each autumn they
