@@ -26,8 +26,26 @@ table star_rating(score: Percent) -> Str {
   else     => "* The refreshments were excellent."
 }
 
-// One passage of a concert. `turn` picks among wordings, so that neighboring passages differ.
-data Scene { members: [Member], song: SongId, passage: read Passage, sung: [Sung], turn: Size }
+// What a singer's voice made of the line that they were on.
+type Sound = as_written | jumped_an_octave | left_gaps | silent
+
+fn sound(sung: Sung, passage: Passage) -> Sound {
+  part = sung.part else return :silent  // They're lost.
+  if sung.notes.all(note => note is none) { return :silent }
+  if sung.notes.has(none) { return :left_gaps }
+  is_as_written = every beat, written in passage.line(part).notes { sung.notes[beat] == written }
+  if is_as_written { :as_written } else { :jumped_an_octave }
+}
+
+// One passage of a concert.
+data Scene {
+  members: [Member],
+  song: SongId,
+  passage: read Passage,
+  sung: [Sung],
+  sounds: List<Sound>,  // One for each member.
+  turn: Size,           // Picks among wordings, so that neighboring passages differ.
+}
 
 fn Scene.showing(self, at: Size) -> Showing { @sung[at].showing(@members[at].part(@song)) }
 fn Scene.wording(self, choices: [Text]) -> Text { choices[@turn % choices.size] }
@@ -41,23 +59,17 @@ fn Scene.names_where(self, is_named: fn(Size) -> Bool) -> List<Text> {
   names
 }
 
-// What a singer's voice made of the line that they were on.
-type Sound = as_written | jumped_an_octave | left_gaps | silent
-
-fn Scene.sound(self, at: Size) -> Sound {
-  part = @sung[at].part else return :silent  // They're lost.
-  (notes, written) = (@sung[at].notes, @passage.line(part).notes)
-  if notes.all(note => note is none) { return :silent }
-  if notes.has(none) { return :left_gaps }
-  is_as_written = every beat, pitch in written { notes[beat] == pitch }
-  if is_as_written { :as_written } else { :jumped_an_octave }
-}
-
 // What came of following a leader. Each follower is named in the sentence for just one of these.
 type Following = helped | strayed | silent
 
 fn Scene.following(self, at: Size) -> Following {
-  if @sound(at) is :silent { :silent } else if @showing(at) is :leaned { :helped } else { :strayed }
+  if @sounds[at] is :silent {
+    :silent
+  } else if @showing(at) is :leaned {
+    :helped
+  } else {
+    :strayed
+  }
 }
 
 // Returns some words for each leader who was followed in this way. `tell` is given the followers'
@@ -139,8 +151,8 @@ fn Scene.lost_sentence(self) -> Text? {
 
 fn Scene.range_sentences(self) -> List<Text> {
   var sentences = List<Text>()
-  skipping = @names_where(at => @sound(at) is :left_gaps)
-  moving = @names_where(at => @sound(at) is :jumped_an_octave)
+  skipping = @names_where(at => @sounds[at] is :left_gaps)
+  moving = @names_where(at => @sounds[at] is :jumped_an_octave)
   if not skipping.is_empty() {
     sentences.push("{listed(skipping)} left gaps where the notes were out of reach.")
   }
@@ -158,13 +170,15 @@ fn lines_were(parts: [Part], state: Str) -> Text? {
 }
 
 fn Scene.balance_sentences(self) -> List<Text> {
-  missing = Part.all.filter(part => presence(@members, @sung, @passage, part) is :missing)
-  thin = Part.all.filter(part => presence(@members, @sung, @passage, part) is :thin)
+  lines = Part.all.map(part => presence(@members, @sung, @passage, part))
+  missing = Part.all.filter(part => lines[Int(part)] is :missing)
+  thin = Part.all.filter(part => lines[Int(part)] is :thin)
   [lines_were(missing, "missing"), lines_were(thin, "thin")].filter_map(sentence => sentence)
 }
 
 pub fn describe_passage(members: [Member], song: SongId, heard: SungPassage, turn: Size) -> Text {
-  scene = Scene { members, song, passage: heard.passage, sung: heard.sung, turn }
+  sounds = heard.sung.map(each => sound(each, heard.passage))
+  scene = Scene { members, song, passage: heard.passage, sung: heard.sung, sounds, turn }
   var sentences: List<Text> = [
     "{capitalized(heard.passage.name)} ({heard.mark}): {scene.wording(impressions(heard.mark))}",
   ]
